@@ -1,0 +1,109 @@
+// One lineset: a pipe with pieces hung on it, and an arbor with bricks on it.
+pub module
+
+import ./measures { BrickCount, Limits, Name, PositiveWeight, Weight }
+
+pub type Lineset {
+  pub readonly limits: Limits,
+  pub readonly pieces: Map<Name, PositiveWeight> = Map(),
+  pub readonly load: Weight = 0,
+  pub readonly bricks: BrickCount = 0,
+}
+  claim 0 <= @bricks <= @limits.capacity
+  claim @load <= @limits.rating
+  claim @load == @pieces.values().sum()
+
+// What the crew can do to a lineset. `bricks` go on the arbor, or come off it if it's negative. A
+// pipe's change and its arbor's are one value, so that nothing can store or apply half of a pair.
+pub type Change =
+  | hang(piece: Name, weight: PositiveWeight, bricks: Int)
+  | strike(piece: Name, bricks: Int)
+  | reweight(bricks: Int)
+  | rerate(Limits)
+
+pub type Refusal =
+  | over_rating(load: Weight, rating: Weight)
+  | over_capacity(bricks: BrickCount, capacity: BrickCount)
+  | too_few_bricks(bricks: BrickCount)
+  | already_hung(piece: Name)
+  | not_hung(piece: Name)
+
+pub fn Lineset.new(limits: Limits) -> Lineset {
+  claim result.limits == limits and result.pieces.is_empty() and result.bricks == 0
+
+  Lineset { limits }
+}
+
+// Returns the set as the whole change leaves it, or fails with a Refusal.
+pub fn Lineset.after(self, change: Change) -> Lineset fails Refusal {
+  claim succeeds == @allows(change)
+  claim if succeeds { is_whole(change, self, result) }
+
+  match change {
+    :hang(piece, weight, bricks) => @hung(piece, weight, bricks)
+    :strike(piece, bricks) => @struck(piece, bricks)
+    :reweight(bricks) => Lineset { ..self, bricks: @bricks_after(bricks) }
+    :rerate(limits) => @rerated(limits)
+  }
+}
+
+fn Lineset.hung(self, piece: Name, weight: PositiveWeight, bricks: Int) -> Lineset {
+  if @pieces.has(piece) { fail Refusal.already_hung(piece) }
+  if weight > @limits.rating - @load { fail Refusal.over_rating(@load, @limits.rating) }
+  var pieces = @pieces
+  pieces[piece] = weight
+  Lineset { ..self, pieces, load: @load + weight, bricks: @bricks_after(bricks) }
+}
+
+fn Lineset.struck(self, piece: Name, bricks: Int) -> Lineset {
+  var pieces = @pieces
+  weight = pieces.swap_remove(piece) else fail Refusal.not_hung(piece)
+  Lineset { ..self, pieces, load: @load - weight, bricks: @bricks_after(bricks) }
+}
+
+fn Lineset.rerated(self, limits: Limits) -> Lineset {
+  if @load > limits.rating { fail Refusal.over_rating(@load, limits.rating) }
+  if @bricks > limits.capacity { fail Refusal.over_capacity(@bricks, limits.capacity) }
+  Lineset { ..self, limits }
+}
+
+fn Lineset.bricks_after(self, added: Int) -> BrickCount {
+  if added < -@bricks { fail Refusal.too_few_bricks(@bricks) }
+  if added > @limits.capacity - @bricks { fail Refusal.over_capacity(@bricks, @limits.capacity) }
+  @bricks + added
+}
+
+// A change is refused only for one of these reasons.
+pub spec fn Lineset.allows(self, change: Change) -> Bool {
+  match change {
+    :hang(piece, weight, bricks) => not @pieces.has(piece)
+      and @load.units + weight.units <= @limits.rating.units
+      and 0 <= @bricks + bricks <= @limits.capacity
+    :strike(piece, bricks) => @pieces.has(piece) and 0 <= @bricks + bricks <= @limits.capacity
+    :reweight(bricks) => 0 <= @bricks + bricks <= @limits.capacity
+    :rerate(limits) => @load <= limits.rating and @bricks <= limits.capacity
+  }
+}
+
+// All of the change was made, to both the pipe and the arbor, and nothing else was.
+pub spec fn is_whole(change: Change, was: Lineset, now: Lineset) -> Bool {
+  pipe_is_right = match change {
+    :hang(piece, weight, _) => now.pieces.get(piece) == weight and same_but(piece, was, now)
+    :strike(piece, _) => not now.pieces.has(piece) and same_but(piece, was, now)
+    else => identical(now.pieces, was.pieces)
+  }
+
+  added = match change {
+    :hang(_, _, bricks) | :strike(_, bricks) | :reweight(bricks) => bricks
+    else => 0
+  }
+
+  limits = if change is :rerate(new_limits) { new_limits } else { was.limits }
+  pipe_is_right and now.bricks == was.bricks + added and now.limits == limits
+}
+
+spec fn same_but(piece: Name, was: Lineset, now: Lineset) -> Bool {
+  every other: Name {
+    other == piece or now.pieces.get(other) == was.pieces.get(other)
+  }
+}
