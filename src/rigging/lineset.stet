@@ -8,10 +8,16 @@ pub type Lineset {
   pub readonly pieces: Map<Name, PositiveWeight> = Map(),
   pub readonly load: Weight = 0,
   pub readonly bricks: BrickCount = 0,
+  pub readonly lockout: Lockout? = none,
 }
   claim 0 <= @bricks <= @limits.capacity
   claim @load <= @limits.rating
   claim @load == @pieces.values().sum()
+
+pub type Side = pipe | arbor
+
+// Leave for a set to be heavy on one side, by up to a stated weight, for a show.
+pub data Lockout { show: Name, heavy: Side, up_to: PositiveWeight }
 
 // What the crew can do to a lineset. `bricks` go on the arbor, or come off it if it's negative. A
 // pipe's change and its arbor's are one value, so that nothing can store or apply half of a pair.
@@ -20,6 +26,8 @@ pub type Change =
   | strike(piece: Name, bricks: Int)
   | reweight(bricks: Int)
   | rerate(Limits)
+  | lock_out(Lockout)
+  | release
 
 pub type Refusal =
   | over_rating(load: Weight, rating: Weight)
@@ -27,9 +35,12 @@ pub type Refusal =
   | too_few_bricks(bricks: BrickCount)
   | already_hung(piece: Name)
   | not_hung(piece: Name)
+  | already_locked_out(show: Name)
+  | not_locked_out
 
 pub fn Lineset.new(limits: Limits) -> Lineset {
   claim result.limits == limits and result.pieces.is_empty() and result.bricks == 0
+  claim result.lockout is none
 
   Lineset { limits }
 }
@@ -44,6 +55,8 @@ pub fn Lineset.after(self, change: Change) -> Lineset fails Refusal {
     :strike(piece, bricks) => @struck(piece, bricks)
     :reweight(bricks) => Lineset { ..self, bricks: @bricks_after(bricks) }
     :rerate(limits) => @rerated(limits)
+    :lock_out(lockout) => @locked_out(lockout)
+    :release => @released()
   }
 }
 
@@ -67,6 +80,16 @@ fn Lineset.rerated(self, limits: Limits) -> Lineset {
   Lineset { ..self, limits }
 }
 
+fn Lineset.locked_out(self, lockout: Lockout) -> Lineset {
+  if @lockout is some(standing) { fail Refusal.already_locked_out(standing.show) }
+  Lineset { ..self, lockout }
+}
+
+fn Lineset.released(self) -> Lineset {
+  if @lockout is none { fail Refusal.not_locked_out }
+  Lineset { ..self, lockout: none }
+}
+
 fn Lineset.bricks_after(self, added: Int) -> BrickCount {
   if added < -@bricks { fail Refusal.too_few_bricks(@bricks) }
   if added > @limits.capacity - @bricks { fail Refusal.over_capacity(@bricks, @limits.capacity) }
@@ -82,6 +105,8 @@ pub spec fn Lineset.allows(self, change: Change) -> Bool {
     :strike(piece, bricks) => @pieces.has(piece) and 0 <= @bricks + bricks <= @limits.capacity
     :reweight(bricks) => 0 <= @bricks + bricks <= @limits.capacity
     :rerate(limits) => @load <= limits.rating and @bricks <= limits.capacity
+    :lock_out(_) => @lockout is none
+    :release => @lockout is not none
   }
 }
 
@@ -98,8 +123,14 @@ pub spec fn is_whole(change: Change, was: Lineset, now: Lineset) -> Bool {
     else => 0
   }
 
+  lockout_is_right = match change {
+    :lock_out(lockout) => now.lockout == lockout
+    :release => now.lockout is none
+    else => now.lockout == was.lockout
+  }
+
   limits = if change is :rerate(new_limits) { new_limits } else { was.limits }
-  pipe_is_right and now.bricks == was.bricks + added and now.limits == limits
+  pipe_is_right and lockout_is_right and now.bricks == was.bricks + added and now.limits == limits
 }
 
 spec fn same_but(piece: Name, was: Lineset, now: Lineset) -> Bool {

@@ -37,3 +37,12 @@ test "a set can't be rerated below what it carries" {
   expect with_drop().after(:rerate(Limits { ..limits, capacity: 3 })) fails :over_capacity(4, 3)
   expect with_drop().after(:rerate(Limits { ..limits, rating: 100 })).limits.rating == 100
 }
+
+test "a set has one lockout at a time" {
+  lockout = Lockout { show: "Hamlet", heavy: :pipe, up_to: 50 }
+  locked = with_drop().after(:lock_out(lockout))
+  expect locked.after(:reweight(-1)).lockout == lockout
+  expect locked.after(:lock_out(lockout)) fails :already_locked_out("Hamlet")
+  expect locked.after(:release) == with_drop()
+  expect with_drop().after(:release) fails :not_locked_out
+}
