@@ -1,0 +1,101 @@
+// The whole rail through a season: every lineset as it stands, and the entries that led there.
+pub module
+
+import ./lineset { Change, Lineset, is_whole }
+import ./measures { Limits, SetNumber }
+
+pub type Event = install(set: SetNumber, limits: Limits) | change(set: SetNumber, change: Change)
+
+// The time is only for people to read. An entry's place in the season is what orders it.
+pub data Entry { at: Moment, event: Event }
+
+pub type Season {
+  pub readonly sets: Map<SetNumber, Lineset> = Map(),
+  pub readonly entries: List<Entry> = [],
+}
+
+pub type Refusal =
+  | no_such_set(SetNumber)
+  | already_installed(SetNumber)
+  | by_set(SetNumber, lineset.Refusal)
+
+// An entry that the rules have accepted, and that the season doesn't show yet. Whoever holds one
+// has to commit it or cancel it, on every path.
+pub unique type Pending {
+  pub readonly entry: Entry,
+  pub readonly position: Size,
+  outcome: (SetNumber, Lineset),
+} must finish
+
+pub fn Season.new() -> Season { Season {} }
+
+pub fn Season.set(self, number: SetNumber) -> read Lineset fails Refusal {
+  @sets.get(number) else fail Refusal.no_such_set(number)
+}
+
+// Checks the entry against the rules, and works out all that it changes.
+pub fn Season.begin(self, entry: Entry) -> Pending fails Refusal {
+  outcome = match entry.event {
+    :install(number, limits) => {
+      if @sets.has(number) { fail Refusal.already_installed(number) }
+      (number, Lineset.new(limits))
+    }
+    :change(number, change) => {
+      set = @set(number)
+      (number, set.after(change) catch reason { fail Refusal.by_set(number, reason) })
+    }
+  }
+
+  Pending { entry, position: @entries.size, outcome }
+}
+
+// This can't fail, so an entry that has reached the journal always reaches the season too.
+pub fn Season.commit(edit self, take pending: Pending) {
+  // Otherwise it was worked out from an older state, and would undo what has been committed since.
+  proved require pending.position == @entries.size
+
+  Pending { entry, position: _, outcome: (number, set) } = take pending
+  @sets[number] = set
+  @entries.push(entry)
+}
+
+pub fn Pending.cancel(take self) { Pending { entry: _, position: _, outcome: _ } = take self }
+
+// Applies an entry that needn't be saved first, such as one that's read back from the journal.
+pub fn Season.apply(edit self, entry: Entry) fails Refusal {
+  claim succeeds == (old self).allows(entry.event)
+  claim if succeeds { follows(old self, entry, self) } else { identical(self, old self) }
+
+  @commit(@begin(entry))
+}
+
+pub spec fn Season.allows(self, event: Event) -> Bool {
+  match event {
+    :install(number, _) => not @sets.has(number)
+    :change(number, change) => @sets.get(number) is some(set) and set.allows(change)
+  }
+}
+
+// The entry was added to the history and applied whole, and no other set was touched.
+pub spec fn follows(was: Season, entry: Entry, now: Season) -> Bool {
+  is_applied = match entry.event {
+    :install(number, limits) => same_but(number, was, now)
+      and now.sets.get(number) is some(set)
+      and set.limits == limits
+      and set.pieces.is_empty()
+      and set.bricks == 0
+      and set.lockout is none
+    :change(number, change) => same_but(number, was, now)
+      and was.sets.get(number) is some(before)
+      and now.sets.get(number) is some(after)
+      and is_whole(change, before, after)
+  }
+
+  is_applied and now.entries == was.entries + [entry]
+}
+
+spec fn same_but(number: SetNumber, was: Season, now: Season) -> Bool {
+  every other: SetNumber {
+    other == number or identical(now.sets.get(other), was.sets.get(other))
+  }
+}
