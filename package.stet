@@ -6,3 +6,6 @@ limits src/main.stet
 
 // The rigging rules. They import no other layer, and can't reach the outside world.
 folder src/rigging restricted
+
+// The journal's storage, which knows the rules and nothing of the command.
+folder src/journal trusted

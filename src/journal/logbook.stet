@@ -1,0 +1,86 @@
+// A season that's kept in a folder, as a write-ahead log.
+pub module
+
+import backoff
+import error
+import io
+import rigging/season { Entry, Refusal, Season }
+import server/wal
+import ./records
+
+const log_name = "rail"
+
+pub type Trouble =
+  | no_logbook
+  | unreadable(error.Error)
+  | not_saved(error.Error)
+  | maybe_saved(error.Error)  // The disk failed, and the entry couldn't be taken back out.
+
+// While one is open, no other process can write to its folder's log.
+pub unique type Logbook { pub readonly season: Season, log: wal.BlockingLog }
+
+pub fn open_or_create(folder: Path) -> Logbook fails Trouble {
+  when_free(() => {
+    var season = Season.new()
+    log = wal.open_blocking(folder, log_name, saved => records.replay(edit season, saved))
+    Logbook { season, log }
+  })
+}
+
+// This looks before it opens, so that a mistyped folder doesn't get a log of its own.
+pub fn open(folder: Path) -> Logbook fails Trouble {
+  has_log = (io.exists("{folder}/rail.0") or io.exists("{folder}/rail.1")) catch e {
+    fail Trouble.unreadable(error.other("{e}"))
+  }
+
+  if not has_log { fail Trouble.no_logbook }
+  open_or_create(folder)
+}
+
+// Returns once the entry is on disk.
+pub fn Logbook.record(edit self, entry: Entry) fails Refusal | Trouble {
+  claim if succeeds { season.follows(old @season, entry, @season) }
+  claim if fails { identical(@season, old @season) }
+  claim if succeeds { wal.BlockingLog.append returned _ }
+  claim if fails { wal.BlockingLog.append never returned _ }
+  claim wal.BlockingLog.append.calls.size <= 1
+  claim before wal.BlockingLog.append(_, saved) {
+    (old @season).allows(entry.event) and saved == records.encode_entry(entry)
+  }
+
+  pending = @season.begin(entry)
+  @log.append(records.encode_entry(pending.entry)) catch e {
+    pending.cancel()
+    fail if e.had_no_effect() { Trouble.not_saved(e) } else { Trouble.maybe_saved(e) }
+  }
+
+  @season.commit(take pending)
+}
+
+// Rebuilds the season without writing or locking anything.
+pub fn read(folder: Path) -> Season fails Trouble {
+  claim never uses files except [files.read]
+
+  season = when_free(() => {
+    var replayed = Season.new()
+    wal.read(folder, log_name, saved => records.replay(edit replayed, saved))
+    replayed
+  })
+
+  // A crash during the very first entry can leave a log with nothing in it.
+  if season.entries.is_empty() { fail Trouble.no_logbook }
+  season
+}
+
+// Another command holds the log for a few milliseconds, so this waits for a turn, for some 20 s.
+fn when_free<T>(attempt: fn() -> T fails error.Error) -> T fails Trouble {
+  backoff.retry(
+    attempt,
+    e => e.cause is :busy,
+    max_attempts: 500,
+    first_delay: 2ms,
+    max_delay: 50ms,
+  ) catch e {
+    fail if e.cause is :missing { Trouble.no_logbook } else { Trouble.unreadable(e) }
+  }
+}
