@@ -2,10 +2,14 @@ stet 55 sha384:26ddffcae810c9e652173bd82c143449b901fbec22662ef3d37be99e9c436ea6b
 
 // All that this program may access. If its code needs more, stet check says what to add.
 limits src/main.stet
-  may read args
+  may edit $1
+  only src/journal/ may use files
 
 // The rigging rules. They import no other layer, and can't reach the outside world.
 folder src/rigging restricted
 
 // The journal's storage, which knows the rules and nothing of the command.
 folder src/journal trusted
+
+// The crew's command: its arguments, and the words that it answers in.
+folder src/crew trusted

@@ -1,0 +1,49 @@
+// The command line. The comments beside the fields and cases are its help.
+pub module
+
+import cli
+import rigging/measures { BrickCount, Limits, Name, PositiveWeight, SetNumber, Weight }
+
+// Keeps a fly rail's logbook in a folder. Weights are in pounds, to a tenth.
+pub data Arguments { logbook: cli.File, command: Command }
+
+pub type Command =
+  | install(set: SetNumber, Hardware)  // add an empty lineset to the rail
+  | rerate(set: SetNumber, Hardware)   // correct a set's limits
+  // hang a piece, with its bricks
+  | hang(set: SetNumber, piece: Name, weight: PositiveWeight, Bricks)
+  | strike(set: SetNumber, piece: Name, Bricks)  // strike a piece, with its bricks
+  | bricks(set: SetNumber, SomeBricks)           // add or pull bricks alone
+  | status(set: SetNumber?)                      // show the rail, or one set and its pieces
+
+pub data Hardware {
+  rating: Weight,         // the most that the batten may carry
+  capacity: BrickCount,   // the most bricks that the arbor holds
+  brick: PositiveWeight,  // the weight of one brick
+  tolerance: Weight,      // how far the pipe and the arbor may differ
+} where brick.units.checked_mul(capacity) is not none, "a full arbor would be too heavy to count"
+
+pub data Bricks {
+  add: BrickCount?,   // bricks that go on the arbor
+  pull: BrickCount?,  // bricks that come off the arbor
+} where add is none or pull is none, "give --add or --pull, and not both"
+
+pub type SomeBricks = Bricks where it.added() != 0, "give --add or --pull, with 1 or more bricks"
+
+pub Arguments is cli.Cli { logbook as "LOGBOOK", command as "COMMAND" }
+
+Hardware is cli.Cli {
+  rating as "--rating LB",
+  capacity as "--capacity BRICKS",
+  brick as "--brick LB",
+  tolerance as "--tolerance LB"
+}
+
+Bricks is cli.Cli { add as "--add BRICKS", pull as "--pull BRICKS" }
+
+internal fn Hardware.limits(self) -> Limits {
+  Limits { rating: @rating, capacity: @capacity, brick: @brick, tolerance: @tolerance }
+}
+
+// It's negative if bricks are pulled.
+internal fn Bricks.added(self) -> Int { (@add else 0) - (@pull else 0) }

@@ -1,0 +1,32 @@
+// Carries out one command.
+pub module
+
+import journal/logbook { Trouble }
+import rigging/season { Entry, Event, Refusal }
+import ./arguments { Command }
+import ./reports
+
+// Returns what to print. The logbook is closed by then, so a slow reader holds nobody up.
+pub fn run(folder: Path, command: Command) -> Text fails Refusal | Trouble {
+  match command {
+    :install(set, hardware) => record(folder, :install(set, hardware.limits()))
+    :rerate(set, hardware) => record(folder, :change(set, :rerate(hardware.limits())))
+    :hang(set, piece, weight, bricks) =>
+      record(folder, :change(set, :hang(piece, weight, bricks.added())))
+    :strike(set, piece, bricks) => record(folder, :change(set, :strike(piece, bricks.added())))
+    :bricks(set, bricks) => record(folder, :change(set, :reweight(bricks.added())))
+    :status(none) => reports.rail(logbook.read(folder))
+    :status(some(set)) => reports.one_set(logbook.read(folder), set)
+  }
+}
+
+fn record(folder: Path, event: Event) -> Text {
+  var book = if event is :install(_, _) {
+    logbook.open_or_create(folder)
+  } else {
+    logbook.open(folder)
+  }
+
+  book.record(Entry { at: Clock.now(), event })
+  reports.confirmation(book.season, event)
+}

@@ -1,0 +1,51 @@
+// The message and the exit code for each way that a command can fail. A wrong command line is 2.
+pub module
+
+import io
+import system
+import journal/logbook { Trouble }
+import rigging/lineset
+import rigging/season { Refusal }
+import ./words
+
+pub fn report_refusal(refusal: Refusal) -> u8 {
+  reason = match refusal {
+    :no_such_set(set) => "there's no set {set}"
+    :already_installed(set) => "set {set} is already installed"
+    :by_set(set, why) => "set {set}: {set_reason(why)}"
+  }
+
+  report(1, "refused: {reason}")
+}
+
+fn set_reason(refusal: lineset.Refusal) -> Text {
+  match refusal {
+    :over_rating(load, rating) =>
+      "the pipe would be over a rating of {words.pounds(rating)} (it has {words.pounds(load)})"
+    :over_capacity(bricks, capacity) =>
+      "the arbor would be over a capacity of {words.bricks(capacity)} (it has {bricks})"
+    :too_few_bricks(bricks) => "the arbor has only {words.bricks(bricks)}"
+    :already_hung(piece) => "{piece} is already on the pipe"
+    :not_hung(piece) => "{piece} isn't on the pipe"
+    :already_locked_out(show) => "it's already locked out for {show}"
+    :not_locked_out => "it isn't locked out"
+  }
+}
+
+pub fn report_trouble(folder: Str, trouble: Trouble) -> u8 {
+  match trouble {
+    :no_logbook => report(3, "there's no logbook in {folder}. Installing a set starts one")
+    :unreadable(e) => report(3, "can't open the logbook in {folder}: {e}")
+    :not_saved(e) => report(3, "nothing was recorded: {e}")
+    :maybe_saved(e) =>
+      report(4, "the entry may have been recorded, so look before you repeat it: {e}")
+  }
+}
+
+pub fn report_lost_output(e: io.Error) -> u8 {
+  report(5, "the command was carried out, but its output was lost: {e}")
+}
+
+fn report(exit_code: u8, message: Str) -> u8 {
+  io.report(exit_code, "flyrail: {system.unquoted_line(message)}")
+}

@@ -1,0 +1,43 @@
+// What each command prints.
+import unicode
+import rigging/measures { SetNumber }
+import rigging/season { Event, Season }
+import ./words
+
+// Confirms the season's latest event, and says how it left its set.
+internal fn confirmation(season: Season, event: Event) -> Text {
+  recorded = "entry {season.entries.size}: {words.event(event)}\n"
+  match event {
+    :install(number, _) | :change(number, _) =>
+      recorded + "set {number}: {words.state(season.set(number))}\n"
+  }
+}
+
+internal fn rail(season: Season) -> Text { table_of(season, season.sets.keys()) }
+
+internal fn one_set(season: Season, number: SetNumber) -> Text {
+  set = season.set(number)
+  var report = "set {number}: {words.state(set)}\n{words.limits(set.limits)}\n"
+  for piece in set.pieces.keys().sorted() {
+    report += "  {piece} ({words.pounds(set.pieces[piece])})\n"
+  }
+
+  report
+}
+
+fn table_of(season: Season, numbers: [SetNumber]) -> Text {
+  var rows: List<List<Text>> = [["set", "pipe", "rating", "bricks", "difference", "state"]]
+  for number in numbers.sorted() {
+    set = season.sets[number]
+    rows.push([
+      "{number}",
+      words.pounds(set.load),
+      words.pounds(set.limits.rating),
+      "{set.bricks}/{set.limits.capacity}",
+      words.difference(set),
+      words.verdict(set),
+    ])
+  }
+
+  unicode.format_table(rows, [:right, :right, :right, :right])
+}

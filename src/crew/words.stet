@@ -1,0 +1,62 @@
+// The phrases that reports and messages are made of.
+import rigging/balance
+import rigging/lineset { Change, Lineset, Lockout }
+import rigging/measures { Limits, Pounds }
+import rigging/season { Event }
+
+internal fn pounds(weight: Pounds) -> Text { "{weight.text().without_trailing_zeros()} lb" }
+
+internal fn bricks(count: Int) -> Text { count.with_noun("brick", "bricks") }
+
+internal fn limits(set: Limits) -> Text {
+  "rated for {pounds(set.rating)}, holds {bricks(set.capacity)} of {pounds(set.brick)}, "
+    + "tolerance {pounds(set.tolerance)}"
+}
+
+internal fn lockout(standing: Lockout) -> Text {
+  "{standing.show}, up to {pounds(standing.up_to)} {standing.heavy.name}-heavy"
+}
+
+internal fn difference(set: Lineset) -> Text {
+  gap = balance.difference(set)
+  if gap == 0 { return "even" }
+  "{pounds(gap.abs())} {if gap > 0 { "pipe" } else { "arbor" }}-heavy"
+}
+
+internal fn verdict(set: Lineset) -> Text {
+  match balance.balance(set) {
+    :in_weight => "in weight"
+    :locked_out => "locked out"
+    :out_of_weight => "OUT OF WEIGHT"
+  }
+}
+
+internal fn state(set: Lineset) -> Text {
+  "pipe {pounds(set.load)}, {bricks(set.bricks)}, {difference(set)}, {verdict(set)}"
+}
+
+internal fn event(logged: Event) -> Text {
+  match logged {
+    :install(set, hardware) => "set {set}: installed, {limits(hardware)}"
+    :change(set, made) => "set {set}: {change(made)}"
+  }
+}
+
+fn change(made: Change) -> Text {
+  match made {
+    :hang(piece, weight, added) => "hung {piece} ({pounds(weight)}){paired(added)}"
+    :strike(piece, added) => "struck {piece}{paired(added)}"
+    :reweight(added) => reweighted(added)
+    :rerate(hardware) => "now {limits(hardware)}"
+    :lock_out(standing) => "locked out for {lockout(standing)}"
+    :release => "lockout released"
+  }
+}
+
+fn paired(added: Int) -> Text {
+  if added == 0 { "" } else { ", {reweighted(added)}" }
+}
+
+fn reweighted(added: Int) -> Text {
+  if added < 0 { "pulled {bricks(-added)}" } else { "added {bricks(added)}" }
+}
