@@ -112,3 +112,35 @@ test "only installing a set starts a logbook" with scenarios {
     expect run_command("boko status") == CommandResult { exit_code: 3, stderr: message }
   })
 }
+
+test "a set is listed as out of weight unless a lockout covers its difference" with scenarios {
+  with_rail(() => {
+    expect printed("out") == ["no set is out of weight"]
+
+    log(["bricks 1 --pull 2", "bricks 2 --add 1"])
+    expect printed("out") == [
+      "set    pipe  rating  bricks  difference         state",
+      "  1  100 lb  500 lb    2/10  50 lb pipe-heavy   OUT OF WEIGHT",
+      "  2    0 lb  500 lb    1/10  25 lb arbor-heavy  OUT OF WEIGHT",
+    ]
+
+    log(["bricks 2 --pull 1"])
+    expect printed("lockout 1 Hamlet --heavy pipe --up-to 50") == [
+      "entry 7: set 1: locked out for Hamlet, up to 50 lb pipe-heavy",
+      "set 1: pipe 100 lb, 2 bricks, 50 lb pipe-heavy, locked out",
+    ]
+    expect printed("out") == ["no set is out of weight"]
+    expect printed("status 1")[2] == "lockout for Hamlet, up to 50 lb pipe-heavy"
+    expect_refused(
+      "lockout 1 Lear --heavy pipe --up-to 90",
+      "set 1: it's already locked out for Hamlet",
+    )
+
+    log(["hang 1 clamp 0.1"])
+    expect printed("out")[1].ends_with("OUT OF WEIGHT (lockout for Hamlet, up to 50 lb pipe-heavy)")
+
+    log(["strike 1 clamp", "release 1"])
+    expect printed("out")[1].ends_with("50 lb pipe-heavy  OUT OF WEIGHT")
+    expect_refused("release 1", "set 1: it isn't locked out")
+  })
+}

@@ -2,19 +2,22 @@
 pub module
 
 import cli
+import rigging/lineset { Side }
 import rigging/measures { BrickCount, Limits, Name, PositiveWeight, SetNumber, Weight }
 
 // Keeps a fly rail's logbook in a folder. Weights are in pounds, to a tenth.
 pub data Arguments { logbook: cli.File, command: Command }
 
 pub type Command =
-  | install(set: SetNumber, Hardware)  // add an empty lineset to the rail
-  | rerate(set: SetNumber, Hardware)   // correct a set's limits
-  // hang a piece, with its bricks
-  | hang(set: SetNumber, piece: Name, weight: PositiveWeight, Bricks)
-  | strike(set: SetNumber, piece: Name, Bricks)  // strike a piece, with its bricks
-  | bricks(set: SetNumber, SomeBricks)           // add or pull bricks alone
-  | status(set: SetNumber?)                      // show the rail, or one set and its pieces
+  | install(set: SetNumber, Hardware)                                  // add an empty lineset
+  | rerate(set: SetNumber, Hardware)                                   // correct a set's limits
+  | hang(set: SetNumber, piece: Name, weight: PositiveWeight, Bricks)  // hang a piece and bricks
+  | strike(set: SetNumber, piece: Name, Bricks)                        // strike a piece and bricks
+  | bricks(set: SetNumber, SomeBricks)                                 // add or pull bricks alone
+  | lockout(set: SetNumber, show: Name, Allowance)                     // lock a set out of balance
+  | release(set: SetNumber)                                            // end a set's lockout
+  | status(set: SetNumber?)                                            // show the rail, or one set
+  | out                                                                // list sets out of weight
 
 pub data Hardware {
   rating: Weight,         // the most that the batten may carry
@@ -30,6 +33,11 @@ pub data Bricks {
 
 pub type SomeBricks = Bricks where it.added() != 0, "give --add or --pull, with 1 or more bricks"
 
+pub data Allowance {
+  heavy: Side,            // the side that may be heavy
+  up_to: PositiveWeight,  // how much heavier it may be
+}
+
 pub Arguments is cli.Cli { logbook as "LOGBOOK", command as "COMMAND" }
 
 Hardware is cli.Cli {
@@ -40,6 +48,7 @@ Hardware is cli.Cli {
 }
 
 Bricks is cli.Cli { add as "--add BRICKS", pull as "--pull BRICKS" }
+Allowance is cli.Cli { heavy as "--heavy", up_to as "--up-to LB" }
 
 internal fn Hardware.limits(self) -> Limits {
   Limits { rating: @rating, capacity: @capacity, brick: @brick, tolerance: @tolerance }

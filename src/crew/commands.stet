@@ -2,6 +2,7 @@
 pub module
 
 import journal/logbook { Trouble }
+import rigging/lineset { Lockout }
 import rigging/season { Entry, Event, Refusal }
 import ./arguments { Command }
 import ./reports
@@ -15,8 +16,14 @@ pub fn run(folder: Path, command: Command) -> Text fails Refusal | Trouble {
       record(folder, :change(set, :hang(piece, weight, bricks.added())))
     :strike(set, piece, bricks) => record(folder, :change(set, :strike(piece, bricks.added())))
     :bricks(set, bricks) => record(folder, :change(set, :reweight(bricks.added())))
+    :lockout(set, show, allowance) => {
+      lockout = Lockout { show, heavy: allowance.heavy, up_to: allowance.up_to }
+      record(folder, :change(set, :lock_out(lockout)))
+    }
+    :release(set) => record(folder, :change(set, :release))
     :status(none) => reports.rail(logbook.read(folder))
     :status(some(set)) => reports.one_set(logbook.read(folder), set)
+    :out => reports.out_of_weight(logbook.read(folder))
   }
 }
 

@@ -1,5 +1,7 @@
 // What each command prints.
 import unicode
+import rigging/balance
+import rigging/lineset { Lineset }
 import rigging/measures { SetNumber }
 import rigging/season { Event, Season }
 import ./words
@@ -15,9 +17,15 @@ internal fn confirmation(season: Season, event: Event) -> Text {
 
 internal fn rail(season: Season) -> Text { table_of(season, season.sets.keys()) }
 
+internal fn out_of_weight(season: Season) -> Text {
+  numbers = balance.sets_out_of_weight(season)
+  if numbers.is_empty() { "no set is out of weight\n" } else { table_of(season, numbers) }
+}
+
 internal fn one_set(season: Season, number: SetNumber) -> Text {
   set = season.set(number)
   var report = "set {number}: {words.state(set)}\n{words.limits(set.limits)}\n"
+  if set.lockout is some(lockout) { report += "lockout for {words.lockout(lockout)}\n" }
   for piece in set.pieces.keys().sorted() {
     report += "  {piece} ({words.pounds(set.pieces[piece])})\n"
   }
@@ -35,9 +43,14 @@ fn table_of(season: Season, numbers: [SetNumber]) -> Text {
       words.pounds(set.limits.rating),
       "{set.bricks}/{set.limits.capacity}",
       words.difference(set),
-      words.verdict(set),
+      words.verdict(set) + lockout_note(set),
     ])
   }
 
   unicode.format_table(rows, [:right, :right, :right, :right])
+}
+
+// This is shown even if the set is in weight, so that a forgotten lockout gets noticed.
+fn lockout_note(set: Lineset) -> Text {
+  if set.lockout is some(lockout) { " (lockout for {words.lockout(lockout)})" } else { "" }
 }

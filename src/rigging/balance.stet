@@ -2,7 +2,8 @@
 pub module
 
 import ./lineset { Lineset, Lockout }
-import ./measures { Pounds }
+import ./measures { Pounds, SetNumber }
+import ./season { Season }
 
 // A set is `locked_out` only while it's past its tolerance, and its lockout covers the difference.
 pub type Balance = in_weight | locked_out | out_of_weight
@@ -28,6 +29,18 @@ pub fn balance(set: Lineset) -> Balance {
   gap = difference(set)
   if gap.abs() <= set.limits.tolerance { return :in_weight }
   if set.lockout is some(lockout) and covers(lockout, gap) { :locked_out } else { :out_of_weight }
+}
+
+pub fn sets_out_of_weight(season: Season) -> List<SetNumber> {
+  claim every number, set in season.sets { result.has(number) == must_be_reported(set) }
+  claim every number in result { season.sets.has(number) }
+
+  var numbers = List<SetNumber>()
+  for number, set in season.sets {
+    if balance(set) is :out_of_weight { numbers.push(number) }
+  }
+
+  numbers
 }
 
 fn covers(lockout: Lockout, gap: Pounds) -> Bool {
