@@ -1,5 +1,5 @@
 // These tests run the real main on a simulated machine.
-import server/scenarios { CommandResult, run_command }
+import server/scenarios { CommandResult, move_clock, run_command }
 
 const hardware = "--rating 500 --capacity 10 --brick 25 --tolerance 15"
 
@@ -142,5 +142,35 @@ test "a set is listed as out of weight unless a lockout covers its difference" w
     log(["strike 1 clamp", "release 1"])
     expect printed("out")[1].ends_with("50 lb pipe-heavy  OUT OF WEIGHT")
     expect_refused("release 1", "set 1: it isn't locked out")
+  })
+}
+
+test "changes lists what happened to one set since an opening night" with scenarios {
+  with_rail(() => {
+    expect_refused("changes 1", "no opening night is on record")
+    expect printed("opening Hamlet") == ["entry 4: Hamlet opened"]
+    expect_refused("opening Hamlet", "Hamlet has already opened")
+    expect_refused("changes 1 --show Lear", "no opening night is on record for Lear")
+    expect_refused("changes 3", "there's no set 3")
+
+    move_clock(24h)
+    log(["hang 1 leko 25 --add 1", "bricks 2 --add 1", "opening Lear", "install 3 {hardware}"])
+    expect printed("changes 1")[1..] == [
+      "then: pipe 125 lb, 5 bricks, even, in weight",
+      "no changes",
+      "now: pipe 125 lb, 5 bricks, even, in weight",
+    ]
+    expect printed("changes 3")[1] == "then: not installed"
+
+    // The order of the entries decides what came after the opening, whatever the clock said.
+    move_clock(-48h)
+    log(["strike 1 drop"])
+    expect printed("changes 1 --show Hamlet") == [
+      "set 1 since Hamlet opened, 2027-03-01 09:00:00 UTC",
+      "then: pipe 100 lb, 4 bricks, even, in weight",
+      "entry 5, 2027-03-02 09:00:00 UTC: set 1: hung leko (25 lb), added 1 brick",
+      "entry 9, 2027-02-28 09:00:00 UTC: set 1: struck drop",
+      "now: pipe 25 lb, 5 bricks, 100 lb arbor-heavy, OUT OF WEIGHT",
+    ]
   })
 }

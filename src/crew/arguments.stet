@@ -16,8 +16,10 @@ pub type Command =
   | bricks(set: SetNumber, SomeBricks)                                 // add or pull bricks alone
   | lockout(set: SetNumber, show: Name, Allowance)                     // lock a set out of balance
   | release(set: SetNumber)                                            // end a set's lockout
+  | opening(show: Name)                                                // log a show's opening night
   | status(set: SetNumber?)                                            // show the rail, or one set
   | out                                                                // list sets out of weight
+  | changes(set: SetNumber, Since)                                     // show changes since opening
 
 pub data Hardware {
   rating: Weight,         // the most that the batten may carry
@@ -38,6 +40,10 @@ pub data Allowance {
   up_to: PositiveWeight,  // how much heavier it may be
 }
 
+pub data Since {
+  show: Name?,  // count from this show's opening night, and not the latest one
+}
+
 pub Arguments is cli.Cli { logbook as "LOGBOOK", command as "COMMAND" }
 
 Hardware is cli.Cli {
@@ -48,6 +54,7 @@ Hardware is cli.Cli {
 }
 
 Bricks is cli.Cli { add as "--add BRICKS", pull as "--pull BRICKS" }
+Since is cli.Cli { show as "--show SHOW" }
 Allowance is cli.Cli { heavy as "--heavy", up_to as "--up-to LB" }
 
 internal fn Hardware.limits(self) -> Limits {

@@ -21,9 +21,11 @@ pub fn run(folder: Path, command: Command) -> Text fails Refusal | Trouble {
       record(folder, :change(set, :lock_out(lockout)))
     }
     :release(set) => record(folder, :change(set, :release))
+    :opening(show) => record(folder, :opening(show))
     :status(none) => reports.rail(logbook.read(folder))
     :status(some(set)) => reports.one_set(logbook.read(folder), set)
     :out => reports.out_of_weight(logbook.read(folder))
+    :changes(set, since) => reports.changes(logbook.read(folder), set, since.show)
   }
 }
 

@@ -13,6 +13,9 @@ pub fn report_refusal(refusal: Refusal) -> u8 {
     :no_such_set(set) => "there's no set {set}"
     :already_installed(set) => "set {set} is already installed"
     :by_set(set, why) => "set {set}: {set_reason(why)}"
+    :already_opened(show) => "{show} has already opened"
+    :no_opening(some(show)) => "no opening night is on record for {show}"
+    :no_opening(none) => "no opening night is on record"
   }
 
   report(1, "refused: {reason}")

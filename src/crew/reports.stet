@@ -1,18 +1,17 @@
 // What each command prints.
 import unicode
 import rigging/balance
+import rigging/history
 import rigging/lineset { Lineset }
-import rigging/measures { SetNumber }
-import rigging/season { Event, Season }
+import rigging/measures { Name, SetNumber }
+import rigging/season { Entry, Event, Season }
 import ./words
 
 // Confirms the season's latest event, and says how it left its set.
 internal fn confirmation(season: Season, event: Event) -> Text {
   recorded = "entry {season.entries.size}: {words.event(event)}\n"
-  match event {
-    :install(number, _) | :change(number, _) =>
-      recorded + "set {number}: {words.state(season.set(number))}\n"
-  }
+  number = event.set() else return recorded
+  recorded + "set {number}: {words.state(season.set(number))}\n"
 }
 
 internal fn rail(season: Season) -> Text { table_of(season, season.sets.keys()) }
@@ -31,6 +30,21 @@ internal fn one_set(season: Season, number: SetNumber) -> Text {
   }
 
   report
+}
+
+internal fn changes(season: Season, number: SetNumber, show: Name?) -> Text {
+  since = history.since_opening(season, number, show)
+  then = if since.was is some(set) { words.state(set) } else { "not installed" }
+  var report =
+    "set {number} since {since.show} opened, {words.time(season.entries[since.opened].at)}\n"
+  report += "then: {then}\n"
+  for position in since.positions { report += entry_line(position, season.entries[position]) }
+  if since.positions.is_empty() { report += "no changes\n" }
+  report + "now: {words.state(season.set(number))}\n"
+}
+
+fn entry_line(position: Size, entry: Entry) -> Text {
+  "entry {position + 1}, {words.time(entry.at)}: {words.event(entry.event)}\n"
 }
 
 fn table_of(season: Season, numbers: [SetNumber]) -> Text {

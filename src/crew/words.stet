@@ -1,4 +1,5 @@
 // The phrases that reports and messages are made of.
+import zone
 import rigging/balance
 import rigging/lineset { Change, Lineset, Lockout }
 import rigging/measures { Limits, Pounds }
@@ -7,6 +8,8 @@ import rigging/season { Event }
 internal fn pounds(weight: Pounds) -> Text { "{weight.text().without_trailing_zeros()} lb" }
 
 internal fn bricks(count: Int) -> Text { count.with_noun("brick", "bricks") }
+
+internal fn time(at: Moment) -> Text { zone.format("%Y-%m-%d %H:%M:%S UTC", at) }
 
 internal fn limits(set: Limits) -> Text {
   "rated for {pounds(set.rating)}, holds {bricks(set.capacity)} of {pounds(set.brick)}, "
@@ -39,6 +42,7 @@ internal fn event(logged: Event) -> Text {
   match logged {
     :install(set, hardware) => "set {set}: installed, {limits(hardware)}"
     :change(set, made) => "set {set}: {change(made)}"
+    :opening(show) => "{show} opened"
   }
 }
 

@@ -2,9 +2,20 @@
 pub module
 
 import ./lineset { Change, Lineset, is_whole }
-import ./measures { Limits, SetNumber }
+import ./measures { Limits, Name, SetNumber }
 
-pub type Event = install(set: SetNumber, limits: Limits) | change(set: SetNumber, change: Change)
+pub type Event =
+  | install(set: SetNumber, limits: Limits)
+  | change(set: SetNumber, change: Change)
+  | opening(show: Name)
+
+// The set that the event is about.
+pub fn Event.set(self) -> SetNumber? {
+  match self {
+    :install(number, _) | :change(number, _) => number
+    :opening(_) => none
+  }
+}
 
 // The time is only for people to read. An entry's place in the season is what orders it.
 pub data Entry { at: Moment, event: Event }
@@ -18,13 +29,15 @@ pub type Refusal =
   | no_such_set(SetNumber)
   | already_installed(SetNumber)
   | by_set(SetNumber, lineset.Refusal)
+  | already_opened(Name)
+  | no_opening(Name?)
 
 // An entry that the rules have accepted, and that the season doesn't show yet. Whoever holds one
 // has to commit it or cancel it, on every path.
 pub unique type Pending {
   pub readonly entry: Entry,
   pub readonly position: Size,
-  outcome: (SetNumber, Lineset),
+  outcome: (SetNumber, Lineset)?,
 } must finish
 
 pub fn Season.new() -> Season { Season {} }
@@ -35,7 +48,7 @@ pub fn Season.set(self, number: SetNumber) -> read Lineset fails Refusal {
 
 // Checks the entry against the rules, and works out all that it changes.
 pub fn Season.begin(self, entry: Entry) -> Pending fails Refusal {
-  outcome = match entry.event {
+  outcome: (SetNumber, Lineset)? = match entry.event {
     :install(number, limits) => {
       if @sets.has(number) { fail Refusal.already_installed(number) }
       (number, Lineset.new(limits))
@@ -43,6 +56,11 @@ pub fn Season.begin(self, entry: Entry) -> Pending fails Refusal {
     :change(number, change) => {
       set = @set(number)
       (number, set.after(change) catch reason { fail Refusal.by_set(number, reason) })
+    }
+    :opening(show) => {
+      // A second opening would hide all that had changed since the first.
+      if @entries.any(past => past.event == :opening(show)) { fail Refusal.already_opened(show) }
+      none
     }
   }
 
@@ -54,8 +72,8 @@ pub fn Season.commit(edit self, take pending: Pending) {
   // Otherwise it was worked out from an older state, and would undo what has been committed since.
   proved require pending.position == @entries.size
 
-  Pending { entry, position: _, outcome: (number, set) } = take pending
-  @sets[number] = set
+  Pending { entry, position: _, outcome } = take pending
+  if take outcome is some((number, set)) { @sets[number] = set }
   @entries.push(entry)
 }
 
@@ -73,6 +91,7 @@ pub spec fn Season.allows(self, event: Event) -> Bool {
   match event {
     :install(number, _) => not @sets.has(number)
     :change(number, change) => @sets.get(number) is some(set) and set.allows(change)
+    :opening(show) => every past in @entries { past.event != :opening(show) }
   }
 }
 
@@ -89,6 +108,7 @@ pub spec fn follows(was: Season, entry: Entry, now: Season) -> Bool {
       and was.sets.get(number) is some(before)
       and now.sets.get(number) is some(after)
       and is_whole(change, before, after)
+    :opening(_) => identical(now.sets, was.sets)
   }
 
   is_applied and now.entries == was.entries + [entry]

@@ -1,0 +1,52 @@
+// Questions about how the rail got to where it is.
+pub module
+
+import ./lineset { Lineset }
+import ./measures { Name, SetNumber }
+import ./season { Entry, Refusal, Season }
+
+// A position is an index into the season's entries.
+pub data SinceOpening {
+  show: Name,
+  opened: Size,
+  was: Lineset?,  // It's none if the set was installed later.
+  positions: List<Size>,
+}
+
+// What has happened to a set since the named show opened, or since the latest opening.
+pub fn since_opening(season: Season, number: SetNumber, show: Name?) -> SinceOpening fails Refusal {
+  _ = season.set(number)
+  (opened, opened_show) = find_opening(season.entries, show) else fail Refusal.no_opening(show)
+  then = replayed(season.entries[..opened]) catch _ { panic("each entry was accepted in its turn") }
+  SinceOpening {
+    show: opened_show,
+    opened,
+    was: then.sets.get(number),
+    positions: positions_after(season.entries, opened, number),
+  }
+}
+
+fn find_opening(entries: [Entry], wanted: Name?) -> (Size, Name)? {
+  for position, entry in reverse entries {
+    if entry.event is :opening(show) and (wanted is none or wanted == show) {
+      return (position, show)
+    }
+  }
+
+  none
+}
+
+fn positions_after(entries: [Entry], opened: Size, number: SetNumber) -> List<Size> {
+  var positions = List<Size>()
+  for position in opened + 1..entries.size {
+    if entries[position].event.set() == number { positions.push(position) }
+  }
+
+  positions
+}
+
+fn replayed(entries: [Entry]) -> Season {
+  var season = Season.new()
+  for entry in entries { season.apply(entry) }
+  season
+}
