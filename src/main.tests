@@ -174,3 +174,16 @@ test "changes lists what happened to one set since an opening night" with scenar
     ]
   })
 }
+
+test "fit lists the sets that can take a piece, and the bricks for it" with scenarios {
+  with_rail(() => {
+    expect printed("fit 150")
+      == ["set 1 can take 150 lb: add 6 bricks", "set 2 can take 150 lb: add 6 bricks"]
+    expect printed("fit 200") == ["set 2 can take 200 lb: add 8 bricks"]
+    expect printed("fit 300") == ["no set can take 300 lb"]
+
+    log(["bricks 2 --add 3"])
+    expect printed("fit 5")
+      == ["set 1 can take 5 lb: leave the bricks as they are", "set 2 can take 5 lb: pull 3 bricks"]
+  })
+}

@@ -20,6 +20,7 @@ pub type Command =
   | status(set: SetNumber?)                                            // show the rail, or one set
   | out                                                                // list sets out of weight
   | changes(set: SetNumber, Since)                                     // show changes since opening
+  | fit(weight: PositiveWeight)                                        // find sets for a new piece
 
 pub data Hardware {
   rating: Weight,         // the most that the batten may carry

@@ -26,6 +26,7 @@ pub fn run(folder: Path, command: Command) -> Text fails Refusal | Trouble {
     :status(some(set)) => reports.one_set(logbook.read(folder), set)
     :out => reports.out_of_weight(logbook.read(folder))
     :changes(set, since) => reports.changes(logbook.read(folder), set, since.show)
+    :fit(weight) => reports.fit(logbook.read(folder), weight)
   }
 }
 

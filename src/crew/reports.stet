@@ -1,9 +1,10 @@
 // What each command prints.
 import unicode
 import rigging/balance
+import rigging/fitting
 import rigging/history
 import rigging/lineset { Lineset }
-import rigging/measures { Name, SetNumber }
+import rigging/measures { Name, PositiveWeight, SetNumber }
 import rigging/season { Entry, Event, Season }
 import ./words
 
@@ -41,6 +42,16 @@ internal fn changes(season: Season, number: SetNumber, show: Name?) -> Text {
   for position in since.positions { report += entry_line(position, season.entries[position]) }
   if since.positions.is_empty() { report += "no changes\n" }
   report + "now: {words.state(season.set(number))}\n"
+}
+
+internal fn fit(season: Season, weight: PositiveWeight) -> Text {
+  var offers = ""
+  for number in season.sets.keys().sorted() {
+    added = fitting.bricks_for(season.sets[number], weight) else continue
+    offers += "set {number} can take {words.pounds(weight)}: {words.advice(added)}\n"
+  }
+
+  if offers.is_empty() { "no set can take {words.pounds(weight)}\n" } else { offers }
 }
 
 fn entry_line(position: Size, entry: Entry) -> Text {

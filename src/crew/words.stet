@@ -38,6 +38,11 @@ internal fn state(set: Lineset) -> Text {
   "pipe {pounds(set.load)}, {bricks(set.bricks)}, {difference(set)}, {verdict(set)}"
 }
 
+internal fn advice(added: Int) -> Text {
+  if added == 0 { return "leave the bricks as they are" }
+  if added < 0 { "pull {bricks(-added)}" } else { "add {bricks(added)}" }
+}
+
 internal fn event(logged: Event) -> Text {
   match logged {
     :install(set, hardware) => "set {set}: installed, {limits(hardware)}"
