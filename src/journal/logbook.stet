@@ -10,6 +10,9 @@ import ./records
 
 const log_name = "rail"
 
+// This is a few hundred entries. A season is too short to reach the log's own default.
+const checkpoint_bytes = 16 * 1024
+
 pub type Trouble =
   | no_logbook
   | unreadable(error.Error)
@@ -22,7 +25,8 @@ pub unique type Logbook { pub readonly season: Season, log: wal.BlockingLog }
 pub fn open_or_create(folder: Path) -> Logbook fails Trouble {
   when_free(() => {
     var season = Season.new()
-    log = wal.open_blocking(folder, log_name, saved => records.replay(edit season, saved))
+    var log = wal.open_blocking(folder, log_name, saved => records.replay(edit season, saved))
+    log.set_checkpoint_size(checkpoint_bytes)
     Logbook { season, log }
   })
 }
@@ -55,6 +59,9 @@ pub fn Logbook.record(edit self, entry: Entry) fails Refusal | Trouble {
   }
 
   @season.commit(take pending)
+
+  // This comes after the commit, or the checkpoint would leave the entry out.
+  @log.checkpoint_if_due(put => put(records.encode_checkpoint(@season)))
 }
 
 // Rebuilds the season without writing or locking anything.

@@ -1,6 +1,7 @@
 // One lineset: a pipe with pieces hung on it, and an arbor with bricks on it.
 pub module
 
+import bytes { Bytes }
 import ./measures { BrickCount, Limits, Name, PositiveWeight, Weight }
 
 pub type Lineset {
@@ -13,6 +14,8 @@ pub type Lineset {
   claim 0 <= @bricks <= @limits.capacity
   claim @load <= @limits.rating
   claim @load == @pieces.values().sum()
+
+pub Lineset is Bytes
 
 pub type Side = pipe | arbor
 

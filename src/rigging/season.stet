@@ -1,6 +1,7 @@
 // The whole rail through a season: every lineset as it stands, and the entries that led there.
 pub module
 
+import bytes { Bytes }
 import ./lineset { Change, Lineset, is_whole }
 import ./measures { Limits, Name, SetNumber }
 
@@ -24,6 +25,8 @@ pub type Season {
   pub readonly sets: Map<SetNumber, Lineset> = Map(),
   pub readonly entries: List<Entry> = [],
 }
+
+pub Season is Bytes
 
 pub type Refusal =
   | no_such_set(SetNumber)
