@@ -5,6 +5,7 @@ import crew/arguments { Arguments }
 import crew/commands
 import crew/failures
 import journal/logbook { Trouble }
+import rigging/history { Discrepancy }
 import rigging/season { Refusal }
 
 fn main() -> u8 {
@@ -13,6 +14,7 @@ fn main() -> u8 {
     return match e {
       Refusal(refusal) => failures.report_refusal(refusal)
       Trouble(trouble) => failures.report_trouble(given.logbook.text(), trouble)
+      Discrepancy(found) => failures.report_discrepancy(found)
     }
   }
 

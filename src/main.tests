@@ -1,5 +1,5 @@
 // These tests run the real main on a simulated machine.
-import server/scenarios { CommandResult, move_clock, run_command }
+import server/scenarios { CommandResult, move_clock, read_file_bytes, run_command }
 
 const hardware = "--rating 500 --capacity 10 --brick 25 --tolerance 15"
 
@@ -185,5 +185,32 @@ test "fit lists the sets that can take a piece, and the bricks for it" with scen
     log(["bricks 2 --add 3"])
     expect printed("fit 5")
       == ["set 1 can take 5 lb: leave the bricks as they are", "set 2 can take 5 lb: pull 3 bricks"]
+  })
+}
+
+test "an audit shows each entry and how it left its set, and changes no file" with scenarios {
+  with_rail(() => {
+    log(["opening Hamlet", "strike 1 drop", "lockout 1 Hamlet --heavy arbor --up-to 100"])
+    files = (read_file_bytes("book/rail.0"), read_file_bytes("book/rail.1"))
+    at = "2027-03-01 09:00:00 UTC"
+    limits = "rated for 500 lb, holds 10 bricks of 25 lb, tolerance 15 lb"
+    expect printed("audit")
+      == [
+        "entry 1, {at}: set 2: installed, {limits}",
+        "  pipe 0 lb, 0 bricks, even, in weight",
+        "entry 2, {at}: set 1: installed, {limits}",
+        "  pipe 0 lb, 0 bricks, even, in weight",
+        "entry 3, {at}: set 1: hung drop (100 lb), added 4 bricks",
+        "  pipe 100 lb, 4 bricks, even, in weight",
+        "entry 4, {at}: Hamlet opened",
+        "entry 5, {at}: set 1: struck drop",
+        "  pipe 0 lb, 4 bricks, 100 lb arbor-heavy, OUT OF WEIGHT",
+        "entry 6, {at}: set 1: locked out for Hamlet, up to 100 lb arbor-heavy",
+        "  pipe 0 lb, 4 bricks, 100 lb arbor-heavy, locked out",
+        "",
+        "replayed 6 entries, and the result matches the rail on record:",
+      ] + printed("status")
+    expect files.0 is not none
+    expect (read_file_bytes("book/rail.0"), read_file_bytes("book/rail.1")) == files
   })
 }

@@ -9,18 +9,19 @@ import rigging/measures { BrickCount, Limits, Name, PositiveWeight, SetNumber, W
 pub data Arguments { logbook: cli.File, command: Command }
 
 pub type Command =
-  | install(set: SetNumber, Hardware)                                  // add an empty lineset
-  | rerate(set: SetNumber, Hardware)                                   // correct a set's limits
+  | install(set: SetNumber, Hardware)  // add an empty lineset
+  | rerate(set: SetNumber, Hardware)  // correct a set's limits
   | hang(set: SetNumber, piece: Name, weight: PositiveWeight, Bricks)  // hang a piece and bricks
-  | strike(set: SetNumber, piece: Name, Bricks)                        // strike a piece and bricks
-  | bricks(set: SetNumber, SomeBricks)                                 // add or pull bricks alone
-  | lockout(set: SetNumber, show: Name, Allowance)                     // lock a set out of balance
-  | release(set: SetNumber)                                            // end a set's lockout
-  | opening(show: Name)                                                // log a show's opening night
-  | status(set: SetNumber?)                                            // show the rail, or one set
-  | out                                                                // list sets out of weight
-  | changes(set: SetNumber, Since)                                     // show changes since opening
-  | fit(weight: PositiveWeight)                                        // find sets for a new piece
+  | strike(set: SetNumber, piece: Name, Bricks)  // strike a piece and bricks
+  | bricks(set: SetNumber, SomeBricks)  // add or pull bricks alone
+  | lockout(set: SetNumber, show: Name, Allowance)  // lock a set out of balance
+  | release(set: SetNumber)  // end a set's lockout
+  | opening(show: Name)  // log a show's opening night
+  | status(set: SetNumber?)  // show the rail, or one set
+  | out  // list sets out of weight
+  | changes(set: SetNumber, Since)  // show changes since opening
+  | fit(weight: PositiveWeight)  // find sets for a new piece
+  | audit  // replay the season, read-only
 
 pub data Hardware {
   rating: Weight,         // the most that the batten may carry

@@ -2,13 +2,21 @@
 pub module
 
 import journal/logbook { Trouble }
+import rigging/history { Discrepancy }
 import rigging/lineset { Lockout }
 import rigging/season { Entry, Event, Refusal }
 import ./arguments { Command }
 import ./reports
 
 // Returns what to print. The logbook is closed by then, so a slow reader holds nobody up.
-pub fn run(folder: Path, command: Command) -> Text fails Refusal | Trouble {
+pub fn run(folder: Path, command: Command) -> Text fails Refusal | Trouble | Discrepancy {
+  // A question never opens the logbook for writing.
+  claim if command is :audit | :status(_) | :out | :changes(_, _) | :fit(_) {
+    logbook.open_or_create never called
+  }
+
+  claim never uses files except [files.read, logbook.open_or_create, logbook.Logbook.record]
+
   match command {
     :install(set, hardware) => record(folder, :install(set, hardware.limits()))
     :rerate(set, hardware) => record(folder, :change(set, :rerate(hardware.limits())))
@@ -27,6 +35,7 @@ pub fn run(folder: Path, command: Command) -> Text fails Refusal | Trouble {
     :out => reports.out_of_weight(logbook.read(folder))
     :changes(set, since) => reports.changes(logbook.read(folder), set, since.show)
     :fit(weight) => reports.fit(logbook.read(folder), weight)
+    :audit => reports.audit(logbook.read(folder))
   }
 }
 

@@ -4,6 +4,7 @@ pub module
 import io
 import system
 import journal/logbook { Trouble }
+import rigging/history { Discrepancy }
 import rigging/lineset
 import rigging/season { Refusal }
 import ./words
@@ -42,6 +43,13 @@ pub fn report_trouble(folder: Str, trouble: Trouble) -> u8 {
     :not_saved(e) => report(3, "nothing was recorded: {e}")
     :maybe_saved(e) =>
       report(4, "the entry may have been recorded, so look before you repeat it: {e}")
+  }
+}
+
+pub fn report_discrepancy(found: Discrepancy) -> u8 {
+  match found.position {
+    some(position) => report(3, "the audit failed: entry {position + 1} breaks the rules")
+    none => report(3, "the audit failed: the entries don't add up to the rail on record")
   }
 }
 

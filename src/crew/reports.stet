@@ -54,6 +54,19 @@ internal fn fit(season: Season, weight: PositiveWeight) -> Text {
   if offers.is_empty() { "no set can take {words.pounds(weight)}\n" } else { offers }
 }
 
+internal fn audit(season: Season) -> Text {
+  var report = ""
+  history.audit(season, so_far => {
+    position = so_far.entries.size - 1
+    entry = so_far.entries[position]
+    report += entry_line(position, entry)
+    if entry.event.set() is some(number) { report += "  {words.state(so_far.sets[number])}\n" }
+  })
+
+  entries = season.entries.size.with_noun("entry", "entries")
+  report + "\nreplayed {entries}, and the result matches the rail on record:\n{rail(season)}"
+}
+
 fn entry_line(position: Size, entry: Entry) -> Text {
   "entry {position + 1}, {words.time(entry.at)}: {words.event(entry.event)}\n"
 }

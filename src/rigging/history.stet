@@ -26,6 +26,22 @@ pub fn since_opening(season: Season, number: SetNumber, show: Name?) -> SinceOpe
   }
 }
 
+// The position of the first entry that the rules refuse, or none if they accept them all and the
+// linesets still come out differently.
+pub data Discrepancy { position: Size? }
+
+// Replays every entry on a bare rail, and passes `visit` the season as it stood after each. A
+// checkpoint's linesets are taken on trust everywhere else, so this is what checks them.
+pub fn audit(season: Season, visit: fn(Season)) fails Discrepancy {
+  var replay = Season.new()
+  for position, entry in season.entries {
+    replay.apply(entry) catch _ { fail Discrepancy { position } }
+    visit(replay)
+  }
+
+  if replay.sets != season.sets { fail Discrepancy { position: none } }
+}
+
 fn find_opening(entries: [Entry], wanted: Name?) -> (Size, Name)? {
   for position, entry in reverse entries {
     if entry.event is :opening(show) and (wanted is none or wanted == show) {
