@@ -1,5 +1,8 @@
 // These tests run the real main on a simulated machine.
-import server/scenarios { CommandResult, move_clock, read_file_bytes, run_command }
+import tasks
+import server/scenarios {
+  CommandResult, check_all_or_nothing, check_concurrent, move_clock, read_file_bytes, run_command,
+}
 
 const hardware = "--rating 500 --capacity 10 --brick 25 --tolerance 15"
 
@@ -212,5 +215,79 @@ test "an audit shows each entry and how it left its set, and changes no file" wi
       ] + printed("status")
     expect files.0 is not none
     expect (read_file_bytes("book/rail.0"), read_file_bytes("book/rail.1")) == files
+  })
+}
+
+const reads: List<Text> = ["book status", "book audit"]
+
+table Interrupted | command: Str {
+  hang            | "book hang 1 wall 150 --add 6"
+  strike          | "book strike 1 drop --pull 4"
+  bricks          | "book bricks 2 --add 3"
+  lockout         | "book lockout 1 Hamlet --heavy pipe --up-to 50"
+}
+
+test "whatever fails, a change is there whole or not at all" with scenarios {
+  set_time_limit(120s)
+  change = each(Interrupted.all)
+  with_rail(() => check_all_or_nothing(change.command, reads: reads))
+}
+
+test "whatever fails, the first entry is there whole or there's no logbook" with scenarios {
+  scenarios.run(main, autostart: false, () => {
+    check_all_or_nothing("book install 1 {hardware}", reads: reads)
+  })
+}
+
+// One entry with this name is large enough to make a checkpoint due.
+const long_name: Text = "x".repeat(17_000)
+
+// The log moves to its other file at each checkpoint.
+fn is_checkpointed() -> Bool {
+  read_file_bytes("book/rail.1") is some(saved) and saved.contains("drop")
+}
+
+test "whatever fails during a checkpoint, the season is kept" with scenarios {
+  set_time_limit(120s)
+  command = "hang 1 {long_name} 150 --add 6"
+  with_rail(() => {
+    expect not is_checkpointed()
+    log([command])
+    expect is_checkpointed()
+  })
+
+  // If the disk won't empty the file that the checkpoint replaced, its old bytes stay there unread.
+  with_rail(() => {
+    check_all_or_nothing("book {command}", reads: reads, ignored_files: ["book/rail.0"])
+  })
+}
+
+// The first two can't both fit on set 1's arbor.
+table Concurrent | command: Text {
+  hang           | "book hang 1 wall 150 --add 6"
+  bricks         | "book bricks 1 --add 1"
+  checkpoint     | "book hang 2 {long_name} 50 --add 2"
+  status         | "book status"
+}
+
+test "two commands at once act as if one ran after the other" with scenarios {
+  set_time_limit(120s)
+  first = each(Concurrent.all)
+  second = each(Concurrent.all)
+
+  // A command gives up if the other stays paused with the log open for the whole of its wait.
+  with_rail(() => {
+    check_concurrent(first.command, second.command, reads: ["book status"], busy: ["is busy"])
+  })
+}
+
+test "commands that overlap wait their turn, and together can't overfill an arbor" with scenarios {
+  with_rail(() => {
+    exit_codes = tasks.map([1, 2, 3, 4, 5], piece => {
+      run_command("book hang 1 piece{piece} 50 --add 2").exit_code
+    })
+
+    expect exit_codes.sorted() == [0, 0, 0, 1, 1]
+    expect printed("status 1")[0] == "set 1: pipe 250 lb, 10 bricks, even, in weight"
   })
 }

@@ -15,6 +15,7 @@ const checkpoint_bytes = 16 * 1024
 
 pub type Trouble =
   | no_logbook
+  | busy
   | unreadable(error.Error)
   | not_saved(error.Error)
   | maybe_saved(error.Error)  // The disk failed, and the entry couldn't be taken back out.
@@ -88,6 +89,10 @@ fn when_free<T>(attempt: fn() -> T fails error.Error) -> T fails Trouble {
     first_delay: 2ms,
     max_delay: 50ms,
   ) catch e {
-    fail if e.cause is :missing { Trouble.no_logbook } else { Trouble.unreadable(e) }
+    fail match e.cause {
+      :missing => Trouble.no_logbook
+      :busy => Trouble.busy
+      else => Trouble.unreadable(e)
+    }
   }
 }
