@@ -43,3 +43,16 @@ printf X | dd of=damaged/rail.0 bs=1 seek="$at" conv=notrunc 2> /dev/null
 expect_exit 3 damaged status
 expect_text err 'is damaged'
 expect_exit 3 damaged bricks 1 --add 1
+
+# The largest numbers that fit are counted exactly.
+most=922337203685477580.7
+expect_exit 0 huge install 1 --rating $most --capacity 9223372036854775807 --brick 0.1 --tolerance 0
+expect_exit 0 huge fit $most
+expect_text out 'add 9,223,372,036,854,775,807 bricks'
+expect_exit 0 huge hang 1 moon $most
+expect_text out "$most lb pipe-heavy, OUT OF WEIGHT"
+expect_exit 0 huge strike 1 moon --add 9223372036854775807
+expect_text out "$most lb arbor-heavy, OUT OF WEIGHT"
+expect_exit 1 huge bricks 1 --add 9223372036854775807
+expect_exit 0 huge bricks 1 --pull 9223372036854775807
+expect_exit 0 huge audit
