@@ -2,6 +2,7 @@
 import tasks
 import server/scenarios {
   CommandResult, check_all_or_nothing, check_concurrent, move_clock, read_file_bytes, run_command,
+  start_command,
 }
 
 const hardware = "--rating 500 --capacity 10 --brick 25 --tolerance 15"
@@ -289,5 +290,14 @@ test "commands that overlap wait their turn, and together can't overfill an arbo
 
     expect exit_codes.sorted() == [0, 0, 0, 1, 1]
     expect printed("status 1")[0] == "set 1: pipe 250 lb, 10 bricks, even, in weight"
+  })
+}
+
+test "a reader that goes away ends the command quietly" with scenarios {
+  with_rail(() => {
+    process = start_command("book audit")
+    process.close_output()
+    expect process.wait_for_exit(1m) == 141
+    expect process.stderr() == ""
   })
 }

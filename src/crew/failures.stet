@@ -55,6 +55,7 @@ pub fn report_discrepancy(found: Discrepancy) -> u8 {
 }
 
 pub fn report_lost_output(e: io.Error) -> u8 {
+  if e.reason is :closed { return 141 }  // The reader has had enough, as with `| head`.
   report(5, "the command was carried out, but its output was lost: {e}")
 }
 
