@@ -25,3 +25,19 @@ SPEC.md is silent on these. Each has the answer that the program goes by for now
 5. After a restart, the rail and its history are exactly what was confirmed before it.
 6. An audit sees the whole season, and changes nothing.
 7. The chief is never told that a set can take a piece that it can't.
+
+## Other rules
+- Sets are numbered from 1. A set stays on the rail for the season, and a new season is a new folder.
+- No entry is ever edited or removed. A mistake is put right by another entry.
+- A piece's name is unique on its pipe, and names are compared exactly, so `Drop` isn't `drop`. A name
+  is one line of text, with no space at either end.
+- A difference of exactly the tolerance is in weight.
+- A set has one lockout at a time, which has to be released before another is logged. A locked-out set
+  can still be changed.
+- `rerate` is refused if the set carries more than its new limits allow.
+- A show opens once. A revival needs a name of its own.
+- `changes` is refused until an opening night is on record. It goes by the order of the entries, and
+  not by their times, which are the machine's clock in UTC.
+- `fit` advises the count of bricks that's nearest to even, and the smaller count in a tie.
+- A change waits some 20 s for another that's being written, and then gives up. A question doesn't
+  wait, so it may see a whole change that's still being saved, and that a failing disk then loses.

@@ -34,7 +34,7 @@ pub fn open_or_create(folder: Path) -> Logbook fails Trouble {
 
 // This looks before it opens, so that a mistyped folder doesn't get a log of its own.
 pub fn open(folder: Path) -> Logbook fails Trouble {
-  has_log = (io.exists("{folder}/rail.0") or io.exists("{folder}/rail.1")) catch e {
+  has_log = (io.exists("{folder}/{log_name}.0") or io.exists("{folder}/{log_name}.1")) catch e {
     fail Trouble.unreadable(error.other("{e}"))
   }
 
