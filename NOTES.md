@@ -15,6 +15,9 @@ SPEC.md is silent on these. Each has the answer that the program goes by for now
 - **What about the bare pipe, and double-purchase sets?** Loads and bricks are counted above the bare
   pipe and the bricks that balance it. A pound on the arbor balances a pound on the pipe, so a
   double-purchase set has to be installed with half its bricks' real weight.
+- **Can a logbook be used with one of its two files missing?** No, even if the other seems to have the
+  whole season, since it could be an older one. Every command calls it damaged. But a lone empty file
+  is no logbook, since that's what a crash in the first `install` leaves.
 
 ## Rules that must always hold
 1. A change to a pipe and its arbor is in the logbook whole or not at all, whenever a crash comes.

@@ -54,6 +54,11 @@ The folder's files are readable only by whoever created them. To hand the logboo
 or to back it up, copy the whole folder between commands. A copy that was cut short can read as a
 shorter season, so compare the count of entries at the end of both audits.
 
+The folder has two files, rail.0 and rail.1, and the season moves between them. If one is missing,
+every command says so and changes nothing. With no backup to restore, copy the folder, put an empty
+file in the missing one's place, and audit the copy. That says it's damaged if the season went with
+the file. If it passes, check that its last entry is the last that the crew logged.
+
 ## What's proved
 - An arbor's bricks are between none and its capacity. A pipe's load is the sum of its pieces, and is
   within its batten's rating.

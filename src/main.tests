@@ -1,8 +1,8 @@
 // These tests run the real main on a simulated machine.
 import tasks
 import server/scenarios {
-  CommandResult, check_all_or_nothing, check_concurrent, move_clock, read_file_bytes, run_command,
-  start_command,
+  CommandResult, check_all_or_nothing, check_concurrent, move_clock, read_file_bytes, remove_file,
+  run_command, start_command, write_file,
 }
 
 const hardware = "--rating 500 --capacity 10 --brick 25 --tolerance 15"
@@ -263,6 +263,62 @@ test "whatever fails during a checkpoint, the season is kept" with scenarios {
   })
 }
 
+const log_files: List<Text> = ["rail.0", "rail.1"]
+
+fn saved_files() -> List<List<u8>?> { log_files.map(name => read_file_bytes("book/{name}")) }
+
+test "every command says which file is missing, and none touches the other" with scenarios {
+  has_checkpoint = each(false, true)
+  lost = each(log_files)
+  with_rail(() => {
+    if has_checkpoint { log(["hang 1 {long_name} 150 --add 6"]) }
+    expect is_checkpointed() == has_checkpoint
+    audit = printed("audit")
+    remove_file("book/{lost}")
+    left = saved_files()
+
+    stderr = "flyrail: the logbook in book is damaged: {lost} is missing. Restore a backup\n"
+    for command in [
+      "out",
+      "status",
+      "audit",
+      "changes 1",
+      "fit 5",
+      "bricks 2 --add 1",
+      "opening Hamlet",
+      "install 3 {hardware}",
+    ] {
+      expect run_command("book {command}") == CommandResult { exit_code: 3, stderr }
+      expect saved_files() == left
+    }
+
+    // This is README.md's last resort. It only works if the file that's left has the season.
+    write_file("book/{lost}", [])
+    if lost == if has_checkpoint { "rail.0" } else { "rail.1" } {
+      expect printed("audit") == audit
+    } else {
+      for command in ["audit", "install 3 {hardware}"] {
+        result = run_command("book {command}")
+        expect result.exit_code == 3 and result.stderr.contains("is damaged")
+      }
+    }
+  })
+}
+
+test "the empty files that a crash in the first install leaves are no logbook" with scenarios {
+  left = each(log_files[..1], log_files[1..], log_files[..])
+  scenarios.run(main, autostart: false, () => {
+    for name in left { write_file("book/{name}", []) }
+    for command in ["out", "bricks 1 --add 1", "opening Hamlet", "out"] {
+      result = run_command("book {command}")
+      expect result.exit_code == 3
+      expect result.stderr.ends_with("there's no logbook in book. Installing a set starts one\n")
+    }
+
+    expect run_command("book install 1 {hardware}").stdout.starts_with("entry 1: ")
+  })
+}
+
 // The first two can't both fit on set 1's arbor.
 table Concurrent | command: Text {
   hang           | "book hang 1 wall 150 --add 6"
@@ -279,6 +335,18 @@ test "two commands at once act as if one ran after the other" with scenarios {
   // A command gives up if the other stays paused with the log open for the whole of its wait.
   with_rail(() => {
     check_concurrent(first.command, second.command, reads: ["book status"], busy: ["is busy"])
+  })
+}
+
+test "a logbook that's being started is never taken for one that has lost a file" with scenarios {
+  set_time_limit(120s)
+  (first, second) = each(
+    ("status", "install 1 {hardware}"),
+    ("install 1 {hardware}", "status"),
+    ("install 1 {hardware}", "install 2 {hardware}"),
+  )
+  scenarios.run(main, autostart: false, () => {
+    check_concurrent("book {first}", "book {second}", reads: ["book status"], busy: ["is busy"])
   })
 }
 

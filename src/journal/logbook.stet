@@ -9,12 +9,15 @@ import server/wal
 import ./records
 
 const log_name = "rail"
+const first_file: Text = "{log_name}.0"
+const second_file: Text = "{log_name}.1"
 
 // This is a few hundred entries. A season is too short to reach the log's own default.
 const checkpoint_bytes = 16 * 1024
 
 pub type Trouble =
   | no_logbook
+  | missing_file(name: Text)
   | busy
   | unreadable(error.Error)
   | not_saved(error.Error)
@@ -24,6 +27,7 @@ pub type Trouble =
 pub unique type Logbook { pub readonly season: Season, log: wal.BlockingLog }
 
 pub fn open_or_create(folder: Path) -> Logbook fails Trouble {
+  check_no_file_is_lost(folder)
   when_free(() => {
     var season = Season.new()
     var log = wal.open_blocking(folder, log_name, saved => records.replay(edit season, saved))
@@ -34,12 +38,13 @@ pub fn open_or_create(folder: Path) -> Logbook fails Trouble {
 
 // This looks before it opens, so that a mistyped folder doesn't get a log of its own.
 pub fn open(folder: Path) -> Logbook fails Trouble {
-  has_log = (io.exists("{folder}/{log_name}.0") or io.exists("{folder}/{log_name}.1")) catch e {
-    fail Trouble.unreadable(error.other("{e}"))
+  if size_of(folder, first_file) is none and size_of(folder, second_file) is none {
+    fail Trouble.no_logbook
   }
 
-  if not has_log { fail Trouble.no_logbook }
-  open_or_create(folder)
+  book = open_or_create(folder)
+  if book.season.entries.is_empty() { fail Trouble.no_logbook }
+  book
 }
 
 // Returns once the entry is on disk.
@@ -69,6 +74,7 @@ pub fn Logbook.record(edit self, entry: Entry) fails Refusal | Trouble {
 pub fn read(folder: Path) -> Season fails Trouble {
   claim never uses files except [files.read]
 
+  check_no_file_is_lost(folder)
   season = when_free(() => {
     var replayed = Season.new()
     wal.read(folder, log_name, saved => records.replay(edit replayed, saved))
@@ -78,6 +84,23 @@ pub fn read(folder: Path) -> Season fails Trouble {
   // A crash during the very first entry can leave a log with nothing in it.
   if season.entries.is_empty() { fail Trouble.no_logbook }
   season
+}
+
+// The log makes both of its files before it writes to either, and never removes one. Left to
+// itself, it would read a lone file as no log at all, and yet write on after it.
+fn check_no_file_is_lost(folder: Path) fails Trouble {
+  for (file, other) in [(first_file, second_file), (second_file, first_file)] {
+    // In the opposite order, a log that's started between the two looks would seem to lack a file.
+    if size_of(folder, file) is some(size) and size > 0 and size_of(folder, other) is none {
+      fail Trouble.missing_file(other)
+    }
+  }
+}
+
+// It's none if the file is missing.
+fn size_of(folder: Path, file: Str) -> Int? fails Trouble {
+  stat = io.stat("{folder}/{file}") catch e { fail Trouble.unreadable(error.other("{e}")) }
+  stat?.size
 }
 
 // Another command holds the log for a few milliseconds, so this waits for a turn, for some 20 s.
