@@ -7,8 +7,22 @@ import crew/failures
 import journal/logbook { Trouble }
 import rigging/history { Discrepancy }
 import rigging/season { Refusal }
+import server/wal
 
 fn main() -> u8 {
+  // A crew that's told that nothing was recorded will log the change again.
+  claim if result is 1 | 2 | 3 {
+    wal.BlockingLog.append never returned _
+      and every wal.BlockingLog.append failed e { e.had_no_effect() }
+  }
+
+  claim every wal.BlockingLog.append failed e {
+    result == if e.had_no_effect() { 3 } else { 4 }
+  }
+
+  // No command spreads a change over two records, which a crash could part.
+  claim wal.BlockingLog.append.calls.size <= 1
+
   given = cli.read<Arguments>("flyrail") catch e { return cli.report(e) }
   answer = commands.run(given.logbook.path(), given.command) catch e {
     return match e {

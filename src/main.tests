@@ -1,8 +1,8 @@
 // These tests run the real main on a simulated machine.
 import tasks
 import server/scenarios {
-  CommandResult, check_all_or_nothing, check_concurrent, move_clock, read_file_bytes, remove_file,
-  run_command, start_command, write_file,
+  CommandResult, check_all_or_nothing, check_concurrent, main_host, move_clock, power_loss,
+  read_file_bytes, remove_file, run_command, start_command, write_file,
 }
 
 const hardware = "--rating 500 --capacity 10 --brick 25 --tolerance 15"
@@ -238,6 +238,47 @@ test "whatever fails, the first entry is there whole or there's no logbook" with
   scenarios.run(main, autostart: false, () => {
     check_all_or_nothing("book install 1 {hardware}", reads: reads)
   })
+}
+
+// Adds a brick to set 2, on a disk that lets some changes through and then fails some in a row.
+// Checks that the exit code is true to the logbook, now and after a power cut, and returns it.
+fn add_brick_on_failing_disk(passing: Int, failing: Size) -> Int {
+  before = printed("audit")
+  main_host().edit_disk(disk => {
+    disk.failing_changes = [passing] + List.filled(failing - 1, 0)
+  })
+
+  result = run_command("book bricks 2 --add 1")
+  main_host().edit_disk(disk => { disk.failing_changes = [] })
+
+  for has_power_failed in [false, true] {
+    if has_power_failed { power_loss() }
+    is_kept = printed("status 2")[0].contains("1 brick,")
+    if not is_kept { expect printed("audit") == before }
+    match result.exit_code {
+      0 => expect is_kept and result.stdout.starts_with("entry 4: ")
+      3 => expect not is_kept and result.stdout == ""
+      else => {
+        expect (result.exit_code, result.stdout) == (4, "")
+        expect result.stderr.contains("the entry may have been recorded")
+      }
+    }
+  }
+
+  result.exit_code
+}
+
+test "on a failing disk, exit 0 means recorded, 3 not recorded, and 4 unknown" with scenarios {
+  var exit_codes = Set<Int>()
+  for passing in 0..8 {
+    for failing in [1, 2, 100] {
+      with_rail(() => {
+        _ = exit_codes.add(add_brick_on_failing_disk(passing, failing))
+      })
+    }
+  }
+
+  expect exit_codes == Set.of([0, 3, 4])
 }
 
 // One entry with this name is large enough to make a checkpoint due.

@@ -15,6 +15,11 @@ pub fn run(folder: Path, command: Command) -> Text fails Refusal | Trouble | Dis
     logbook.open_or_create never called
   }
 
+  // A change is confirmed only once it has been recorded.
+  claim if succeeds and command is not :audit | :status(_) | :out | :changes(_, _) | :fit(_) {
+    logbook.Logbook.record returned _
+  }
+
   claim never uses files except [files.read, logbook.open_or_create, logbook.Logbook.record]
 
   match command {

@@ -58,6 +58,10 @@ pub fn Logbook.record(edit self, entry: Entry) fails Refusal | Trouble {
     (old @season).allows(entry.event) and saved == records.encode_entry(entry)
   }
 
+  claim every wal.BlockingLog.append failed e {
+    if e.had_no_effect() { fails Trouble.not_saved(_) } else { fails Trouble.maybe_saved(_) }
+  }
+
   pending = @season.begin(entry)
   @log.append(records.encode_entry(pending.entry)) catch e {
     pending.cancel()
