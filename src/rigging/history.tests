@@ -1,4 +1,5 @@
 import bytes { Bytes }
+import ./lineset { Change, Lockout }
 import ./measures { Limits }
 import ./season { Event }
 
@@ -9,16 +10,47 @@ Forgery is Bytes
 
 const limits = Limits { rating: 500, capacity: 10, brick: 25, tolerance: 15 }
 
-// A season whose one set has two bricks, and whose history is an install and then this event.
-fn forged(event: Event) -> Season {
-  sets: Map<SetNumber, Lineset> = Map.of_pairs([(1, Lineset.new(limits).after(:reweight(2)))])
-  events: List<Event> = [:install(1, limits), event]
+fn forged(sets: [(SetNumber, Lineset)], events: [Event]) -> Season {
   entries = events.map(each => Entry { at: Moment.epoch(), event: each })
-  bytes.try_decode<Season>(bytes.encode(Forgery { sets, entries })) else panic("it's well formed")
+  forgery = Forgery { sets: Map.of_pairs(sets), entries }
+  bytes.try_decode<Season>(bytes.encode(forgery)) else panic("it's well formed")
+}
+
+// A season whose one set has two bricks, and whose history is an install and then this event.
+fn with_two_bricks(event: Event) -> Season {
+  forged([(1, Lineset.new(limits).after(:reweight(2)))], [:install(1, limits), event])
 }
 
 test "an audit passes only if the entries lead to the rail on record" {
-  audit(forged(:change(1, :reweight(2))), _ => {})
-  expect audit(forged(:change(1, :reweight(3))), _ => {}) fails Discrepancy { position: none }
-  expect audit(forged(:change(1, :reweight(-1))), _ => {}) fails Discrepancy { position: some(1) }
+  audit(with_two_bricks(:change(1, :reweight(2))), _ => {})
+  expect audit(with_two_bricks(:change(1, :reweight(3))), _ => {}) fails Discrepancy {
+    position: none,
+  }
+
+  expect audit(with_two_bricks(:change(1, :reweight(-1))), _ => {}) fails Discrepancy {
+    position: some(1),
+  }
+}
+
+test "an audit fails if a piece, a limit or a lockout differs, though the bricks agree" {
+  unlogged = each(
+    Change.hang("leko", 10, 0),
+    :strike("drop", 0),
+    :rerate(Limits { ..limits, tolerance: 16 }),
+    :lock_out(Lockout { show: "Hamlet", heavy: :pipe, up_to: 50 }),
+  )
+  hang = Change.hang("drop", 100, 4)
+  events: List<Event> = [:install(1, limits), :change(1, hang)]
+  logged = Lineset.new(limits).after(hang)
+  audit(forged([(1, logged)], events), _ => {})
+  expect audit(forged([(1, logged.after(unlogged))], events), _ => {}) fails Discrepancy {
+    position: none,
+  }
+}
+
+test "an audit fails if a set is missing, extra or under another number" {
+  bare = Lineset.new(limits)
+  numbers = each(List<SetNumber>(), [1, 2], [2])
+  season = forged(numbers.map(number => (number, bare)), [:install(1, limits)])
+  expect audit(season, _ => {}) fails Discrepancy { position: none }
 }

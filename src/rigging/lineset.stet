@@ -116,9 +116,14 @@ pub spec fn Lineset.allows(self, change: Change) -> Bool {
 // All of the change was made, to both the pipe and the arbor, and nothing else was.
 pub spec fn is_whole(change: Change, was: Lineset, now: Lineset) -> Bool {
   pipe_is_right = match change {
-    :hang(piece, weight, _) => now.pieces.get(piece) == weight and same_but(piece, was, now)
-    :strike(piece, _) => not now.pieces.has(piece) and same_but(piece, was, now)
-    else => identical(now.pieces, was.pieces)
+    :hang(piece, weight, _) => now.pieces.get(piece) == weight
+      and same_but(piece, was, now)
+      and now.load.units == was.load.units + weight.units
+    :strike(piece, _) => not now.pieces.has(piece)
+      and same_but(piece, was, now)
+      and was.pieces.get(piece) is some(weight)
+      and now.load.units == was.load.units - weight.units
+    else => identical(now.pieces, was.pieces) and now.load == was.load
   }
 
   added = match change {
