@@ -6,6 +6,7 @@ import crew/commands
 import crew/failures
 import journal/logbook { Trouble }
 import rigging/history { Discrepancy }
+import rigging/ledger
 import rigging/season { Refusal }
 import server/wal
 
@@ -22,6 +23,12 @@ fn main() -> u8 {
 
   // No command spreads a change over two records, which a crash could part.
   claim wal.BlockingLog.append.calls.size <= 1
+
+  // An audit exits with 0 only if the season that it read adds up.
+  claim if history.audit failed _ { result == 3 }
+  claim result != 0
+    or every cli.read<Arguments> returned asked { asked.command is not :audit }
+    or any logbook.read returned on_record { ledger.adds_up(on_record) }
 
   given = cli.read<Arguments>("flyrail") catch e { return cli.report(e) }
   answer = commands.run(given.logbook.path(), given.command) catch e {

@@ -1,5 +1,10 @@
 // These tests run the real main on a simulated machine.
+import bytes { Bytes }
 import tasks
+import rigging/forgeries { forged }
+import rigging/lineset { Lineset }
+import rigging/measures { Limits }
+import rigging/season { Event, Season }
 import server/scenarios {
   CommandResult, check_all_or_nothing, check_concurrent, main_host, move_clock, power_loss,
   read_file_bytes, remove_file, run_command, start_command, write_file,
@@ -216,6 +221,51 @@ test "an audit shows each entry and how it left its set, and changes no file" wi
       ] + printed("status")
     expect files.0 is not none
     expect (read_file_bytes("book/rail.0"), read_file_bytes("book/rail.1")) == files
+  })
+}
+
+// This is saved just as the journal's own checkpoint is.
+type ForgedRecord = checkpoint(Season)
+
+ForgedRecord is Bytes
+
+// Runs a scene on a logbook that has set 1 with two bricks, and these events after its install.
+fn with_forged_book(events: [Event], scene: fn()) {
+  limits = Limits { rating: 500, capacity: 10, brick: 25, tolerance: 15 }
+  var history: List<Event> = [:install(1, limits)]
+  history.extend(events)
+  forgery = forged([(1, Lineset.new(limits).after(:reweight(2)))], history)
+  scenarios.run(main, autostart: false, () => {
+    main_host().run_function(() => {
+      var journal = wal.open_blocking("book", "rail", _ => true)
+      journal.append(bytes.encode(ForgedRecord.checkpoint(forgery)))
+      wal.ended(journal)
+    })
+
+    scene()
+  })
+}
+
+fn expect_failed_audit(reason: Str) {
+  files = saved_files()
+  expect run_command("book audit")
+    == CommandResult { exit_code: 3, stderr: "flyrail: the audit failed: {reason}\n" }
+  expect saved_files() == files
+}
+
+test "a failed audit says why, exits with 3 and changes no file" with scenarios {
+  with_forged_book([:change(1, :reweight(2))], () => {
+    expect printed("audit").has("replayed 2 entries, and the result matches the rail on record:")
+  })
+
+  with_forged_book([:change(1, :reweight(3))], () => {
+    expect_failed_audit("the entries don't add up to the rail on record")
+    log(["bricks 1 --add 1"])
+    expect_failed_audit("the entries don't add up to the rail on record")
+  })
+
+  with_forged_book([:change(1, :reweight(-1)), :change(1, :reweight(3))], () => {
+    expect_failed_audit("entry 2 breaks the rules")
   })
 }
 

@@ -1,20 +1,9 @@
-import bytes { Bytes }
+import ./forgeries { forged }
 import ./lineset { Change, Lockout }
 import ./measures { Limits }
 import ./season { Event }
 
-// This is saved just as a Season is, but its linesets needn't follow from its entries.
-data Forgery { sets: Map<SetNumber, Lineset>, entries: List<Entry> }
-
-Forgery is Bytes
-
 const limits = Limits { rating: 500, capacity: 10, brick: 25, tolerance: 15 }
-
-fn forged(sets: [(SetNumber, Lineset)], events: [Event]) -> Season {
-  entries = events.map(each => Entry { at: Moment.epoch(), event: each })
-  forgery = Forgery { sets: Map.of_pairs(sets), entries }
-  bytes.try_decode<Season>(bytes.encode(forgery)) else panic("it's well formed")
-}
 
 // A season whose one set has two bricks, and whose history is an install and then this event.
 fn with_two_bricks(event: Event) -> Season {
