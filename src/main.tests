@@ -184,6 +184,43 @@ test "changes lists what happened to one set since an opening night" with scenar
   })
 }
 
+test "changes lists every kind of entry, and the set as it stood that night" with scenarios {
+  with_rail(() => {
+    log([
+      "opening Hamlet",
+      "install 3 {hardware}",
+      "rerate 1 --rating 400 --capacity 8 --brick 20 --tolerance 5",
+      "hang 1 leko 20 --add 1",
+      "lockout 1 Hamlet --heavy pipe --up-to 50",
+      "opening Lear",
+      "bricks 1 --pull 1",
+      "strike 1 leko",
+      "release 1",
+    ])
+    at = "2027-03-01 09:00:00 UTC"
+    since_lear: List<Text> = [
+      "entry 10, {at}: set 1: pulled 1 brick",
+      "entry 11, {at}: set 1: struck leko",
+      "entry 12, {at}: set 1: lockout released",
+      "now: pipe 100 lb, 4 bricks, 20 lb pipe-heavy, OUT OF WEIGHT",
+    ]
+    expect printed("changes 1 --show Hamlet")[1..]
+      == [
+        "then: pipe 100 lb, 4 bricks, even, in weight",
+        "entry 6, {at}: set 1: now rated for 400 lb, holds 8 bricks of 20 lb, tolerance 5 lb",
+        "entry 7, {at}: set 1: hung leko (20 lb), added 1 brick",
+        "entry 8, {at}: set 1: locked out for Hamlet, up to 50 lb pipe-heavy",
+      ] + since_lear
+    expect printed("changes 1")[1] == "then: pipe 120 lb, 5 bricks, 20 lb pipe-heavy, locked out"
+    expect printed("changes 1")[2..] == since_lear
+    expect printed("changes 3 --show Hamlet")[1..] == [
+      "then: not installed",
+      "entry 5, {at}: set 3: installed, rated for 500 lb, holds 10 bricks of 25 lb, tolerance 15 lb",
+      "now: pipe 0 lb, 0 bricks, even, in weight",
+    ]
+  })
+}
+
 test "fit lists the sets that can take a piece, and the bricks for it" with scenarios {
   with_rail(() => {
     expect printed("fit 150")
@@ -266,6 +303,16 @@ test "a failed audit says why, exits with 3 and changes no file" with scenarios 
 
   with_forged_book([:change(1, :reweight(-1)), :change(1, :reweight(3))], () => {
     expect_failed_audit("entry 2 breaks the rules")
+  })
+}
+
+test "changes says so if it can't replay the season up to the opening" with scenarios {
+  with_forged_book([:change(1, :reweight(-1)), :opening("Hamlet")], () => {
+    reason = "an entry breaks the rules. An audit says which"
+    expect run_command("book changes 1") == CommandResult {
+      exit_code: 3,
+      stderr: "flyrail: can't open the logbook in book: {reason}\n",
+    }
   })
 }
 

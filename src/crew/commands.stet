@@ -1,6 +1,7 @@
 // Carries out one command.
 pub module
 
+import error
 import journal/logbook { Trouble }
 import rigging/history { Discrepancy }
 import rigging/lineset { Lockout }
@@ -38,7 +39,13 @@ pub fn run(folder: Path, command: Command) -> Text fails Refusal | Trouble | Dis
     :status(none) => reports.rail(logbook.read(folder))
     :status(some(set)) => reports.one_set(logbook.read(folder), set)
     :out => reports.out_of_weight(logbook.read(folder))
-    :changes(set, since) => reports.changes(logbook.read(folder), set, since.show)
+    :changes(set, since) => reports.changes(
+      logbook.read(folder),
+      set,
+      since.show,
+    ) catch Discrepancy(_) {
+      fail Trouble.unreadable(error.other("an entry breaks the rules. An audit says which"))
+    }
     :fit(weight) => reports.fit(logbook.read(folder), weight)
     :audit => reports.audit(logbook.read(folder))
   }

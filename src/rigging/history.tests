@@ -1,7 +1,6 @@
 import ./forgeries { forged }
 import ./lineset { Change, Lockout }
 import ./measures { Limits }
-import ./season { Event }
 
 const limits = Limits { rating: 500, capacity: 10, brick: 25, tolerance: 15 }
 
