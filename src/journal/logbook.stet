@@ -62,6 +62,11 @@ pub fn Logbook.record(edit self, entry: Entry) fails Refusal | Trouble {
     if e.had_no_effect() { fails Trouble.not_saved(_) } else { fails Trouble.maybe_saved(_) }
   }
 
+  // A checkpoint replaces every record before it, so it has to hold the entry that was just saved.
+  claim before records.encode_checkpoint(saved) {
+    wal.BlockingLog.append returned _ and season.follows(old @season, entry, saved)
+  }
+
   pending = @season.begin(entry)
   @log.append(records.encode_entry(pending.entry)) catch e {
     pending.cancel()

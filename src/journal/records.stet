@@ -1,5 +1,6 @@
 // What the journal holds, and how a season is rebuilt from it.
 import bytes { Bytes }
+import rigging/ledger
 import rigging/season { Entry, Season }
 
 // An entry is one record, however much it changes. The log keeps a record whole or drops it.
@@ -49,4 +50,47 @@ pub fn checkpoint_restores(confirmed: Season) -> ProofOnly<Bool> {
   var restarted = Season.new()
   is_replayed = replay(edit restarted, encode_checkpoint(confirmed))
   proof_only(is_replayed and restarted == confirmed)
+}
+
+pub type Step = log(Entry) | checkpoint
+
+// Takes a new logbook through any run of entries and checkpoints. `confirmed` is the season of a
+// program that never stops. `restarted` has only seen the journal's records, and each checkpoint is
+// made from it, as it is by a command that has just started. They refuse the same entries, and
+// agree after every step.
+pub fn restarts_lose_nothing(steps: [Step]) -> ProofOnly<Bool> {
+  claim result
+
+  var confirmed = Season.new(), restarted = Season.new()
+  for step in steps {
+    invariant restarted == confirmed and ledger.adds_up(confirmed) and ledger.adds_up(restarted)
+
+    match step {
+      :log(entry) => {
+        spec was_confirmed = confirmed
+        spec was_restarted = restarted
+        proof ledger.accepts_what_is_lawful(confirmed, entry)
+        proof ledger.accepts_what_is_lawful(restarted, entry)
+        is_replayed = replay(edit restarted, encode_entry(entry))
+        pending = confirmed.begin(entry) catch _ {
+          if is_replayed { return proof_only(false) }
+          continue
+        }
+
+        confirmed.commit(take pending)
+        if not is_replayed { return proof_only(false) }
+        proof ledger.still_adds_up(was_confirmed, entry, confirmed)
+        proof ledger.still_adds_up(was_restarted, entry, restarted)
+      }
+      :checkpoint => {
+        saved = encode_checkpoint(restarted)
+        restarted = Season.new()
+        if not replay(edit restarted, saved) { return proof_only(false) }
+      }
+    }
+
+    proof ledger.only_one_rail_adds_up(confirmed, restarted)
+  }
+
+  proof_only(restarted == confirmed and ledger.adds_up(restarted))
 }
