@@ -318,17 +318,24 @@ test "changes says so if it can't replay the season up to the opening" with scen
 
 const reads: List<Text> = ["book status", "book audit"]
 
-table Interrupted | command: Str {
+table Interrupted | command: Text {
   hang            | "book hang 1 wall 150 --add 6"
   strike          | "book strike 1 drop --pull 4"
   bricks          | "book bricks 2 --add 3"
   lockout         | "book lockout 1 Hamlet --heavy pipe --up-to 50"
+  rerate          | "book rerate 1 --rating 400 --capacity 8 --brick 20 --tolerance 5"
+  release         | "book release 2"
+  opening         | "book opening Hamlet"
+  install         | "book install 3 {hardware}"
 }
 
 test "whatever fails, a change is there whole or not at all" with scenarios {
   set_time_limit(120s)
   change = each(Interrupted.all)
-  with_rail(() => check_all_or_nothing(change.command, reads: reads))
+  with_rail(() => {
+    log(["lockout 2 Lear --heavy arbor --up-to 75"])
+    check_all_or_nothing(change.command, reads: reads)
+  })
 }
 
 test "whatever fails, the first entry is there whole or there's no logbook" with scenarios {
@@ -398,6 +405,28 @@ test "whatever fails during a checkpoint, the season is kept" with scenarios {
   // If the disk won't empty the file that the checkpoint replaced, its old bytes stay there unread.
   with_rail(() => {
     check_all_or_nothing("book {command}", reads: reads, ignored_files: ["book/rail.0"])
+  })
+}
+
+test "whatever fails after a checkpoint, or during the next one, the season is kept"
+    with scenarios {
+  set_time_limit(120s)
+
+  // A checkpoint is due once the log has grown by the size of the last one.
+  (command, is_due) =
+    each(("strike 1 drop --pull 4", false), ("opening {long_name.repeat(3)}", true))
+  earlier: List<Text> = ["opening {long_name}", "bricks 2 --add 1"]
+  with_rail(() => {
+    log(earlier)
+    expect is_checkpointed()
+    log([command])
+    expect is_checkpointed() != is_due
+  })
+
+  with_rail(() => {
+    log(earlier)
+    replaced: List<Text> = if is_due { ["book/rail.1"] } else { [] }
+    check_all_or_nothing("book {command}", reads: reads, ignored_files: replaced)
   })
 }
 

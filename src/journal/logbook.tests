@@ -1,6 +1,7 @@
 import sim
 import system { FakeDisk }
-import rigging/measures { Limits }
+import rigging/lineset { Lockout }
+import rigging/measures { Limits, Name }
 import rigging/season { Event }
 
 with Fs, Disk, FileInfo, FileControl = FakeDisk.new()
@@ -67,4 +68,96 @@ test "a checkpoint that follows other records is damage" {
   book.record(logged(:install(1, limits)))
   book.log.append(records.encode_checkpoint(Season.new()))
   expect read("book") fails Trouble.unreadable(error.Error { cause: :damaged, .. })
+}
+
+// There are few sets and names, so that one step often meets what another did.
+type FewSets = Int where 1 <= it <= 2
+
+table Word | text: Name {
+  drop     | "drop"
+  leko     | "leko"
+}
+
+type Act =
+  | install
+  | hang(Word)
+  | strike(Word)
+  | add_brick
+  | rerate
+  | lock_out
+  | release
+  | opening(Word)
+
+type Passing = Int where 0 <= it <= 12
+type Fault = no_fault | disk_fails_after(Passing) | power_fails_after(Passing)
+type Steps = List<(FewSets, Act, Fault)> where it.size <= 40
+
+fn event_for(set: FewSets, act: Act) -> Event {
+  match act {
+    :install => :install(set, limits)
+    :hang(piece) => :change(set, :hang(piece.text, 100, 4))
+    :strike(piece) => :change(set, :strike(piece.text, -4))
+    :add_brick => :change(set, :reweight(1))
+    :rerate => :change(set, :rerate(Limits { ..limits, capacity: 8 }))
+    :lock_out => :change(set, :lock_out(Lockout { show: "Hamlet", heavy: :pipe, up_to: 50 }))
+    :release => :change(set, :release)
+    :opening(show) => :opening(show.text)
+  }
+}
+
+type Outcome = confirmed | refused | denied | unknown
+
+// Records an entry as one command would, but with a checkpoint every few entries.
+fn record_and_exit(entry: Entry) -> Outcome {
+  var book = open_or_create("book") catch _ { return :denied }
+  book.log.set_checkpoint_size(1)
+  outcome: Outcome = {
+    book.record(entry)
+    :confirmed
+  } catch e {
+    match e {
+      Refusal(_) => :refused
+      Trouble(trouble) => if trouble is :maybe_saved(_) { :unknown } else { :denied }
+    }
+  }
+
+  wal.ended(book.log)
+  outcome
+}
+
+test "through any run of entries, checkpoints and faults, just what was confirmed is kept" (
+  steps: Steps,
+) {
+  var expected = Season.new()
+  first = logged(:install(1, limits))
+  expected.apply(first)
+  expect record_and_exit(first) == :confirmed
+
+  for (set, act, fault) in steps {
+    entry = logged(event_for(set, act))
+    var with_entry = copy expected
+    with_entry.apply(entry) catch _ {}
+    match fault {
+      :no_fault => {}
+      :disk_fails_after(passing) => Disk.failing_changes = [passing]
+      :power_fails_after(passing) => Disk.power_loss_after = passing
+    }
+
+    outcome = record_and_exit(entry)
+    Disk.failing_changes = []
+    if fault is not :no_fault { Disk.restart(Sim.below(10)) }
+
+    found = read("book")
+    if fault is :no_fault {
+      expect outcome == if with_entry == expected { :refused } else { :confirmed }
+    }
+
+    match outcome {
+      :confirmed => expect found == with_entry
+      :refused | :denied => expect found == expected
+      :unknown => expect found == with_entry or found == expected
+    }
+
+    expected = found
+  }
 }
