@@ -11,6 +11,8 @@ import rigging/season { Refusal }
 import server/wal
 
 fn main() -> u8 {
+  claim if commands.run failed _ { result is 1 | 3 | 4 }
+
   // A crew that's told that nothing was recorded will log the change again.
   claim if result is 1 | 2 | 3 {
     wal.BlockingLog.append never returned _
