@@ -28,6 +28,7 @@ SPEC.md is silent on these. Each has the answer that the program goes by for now
 5. After a restart, the rail and its history are exactly what was confirmed before it.
 6. An audit sees the whole season, and changes nothing.
 7. The chief is never told that a set can take a piece that it can't.
+8. The crew is never told that nothing was recorded when the entry may be in the logbook.
 
 ## Other rules
 - Sets are numbered from 1. A set stays on the rail for the season, and a new season is a new folder.
@@ -40,7 +41,8 @@ SPEC.md is silent on these. Each has the answer that the program goes by for now
 - `rerate` is refused if the set carries more than its new limits allow.
 - A show opens once. A revival needs a name of its own.
 - `changes` is refused until an opening night is on record. It goes by the order of the entries, and
-  not by their times, which are the machine's clock in UTC.
+  not by their times, which are the machine's clock in UTC. It exits with 3 if an entry before the
+  opening breaks the rules, as only happens in a logbook that fails its audit.
 - `fit` advises the count of bricks that's nearest to even, and the smaller count in a tie.
 - A change waits some 20 s for another that's being written, and then gives up. A question doesn't
   wait, so it may see a whole change that's still being saved, and that a failing disk then loses.

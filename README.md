@@ -64,28 +64,46 @@ the file. If it passes, check that its last entry is the last that the crew logg
   within its batten's rating.
 - The rules accept every change that fits. It then moves both the pipe and the arbor, by just what it
   says, and touches no other set. A refused change moves nothing.
-- A change counts only if the log has accepted it, as one record that holds both halves.
+- A change is confirmed only if the log has accepted it, as one record that holds both halves. No
+  command appends a second record.
+- A command never exits with 1, 2 or 3 if the log accepted its entry, or says that it may have. The
+  second is always exit 4. The proof takes the log's word for which it was.
 - A set is judged out of weight exactly when it's past its tolerance and no lockout covers the
   difference, and the list behind `out` has exactly those sets.
-- Replaying an entry's record gives the state that committing it gave, and replaying a checkpoint
-  gives the state that it was made from.
+- After any run of entries and checkpoints, replaying their records gives the rail and the history
+  that were confirmed, and that season passes an audit. A checkpoint is made only from the season
+  with the entry that was just saved. These proofs stop at the records' bytes.
+- An audit passes exactly when each entry kept the rules in its turn, and the rail on record has just
+  the sets, pieces, bricks, limits and lockouts that the entries add up to. Otherwise it never exits
+  with 0. One that passes hands its report every entry that was read, once and in order, with the rail
+  as that entry left it.
+- The list behind `changes` has exactly the set's entries since the right opening, in order, and its
+  `then` is what the entries before that opening add up to. It's refused only if there's no such set
+  or opening, and always answers if the entries keep the rules.
 - A set can take a piece, by the rule behind `fit`, exactly when it has no lockout, its batten can
   carry the piece, and some count of bricks would leave it in weight. Hanging the piece with the
   advised bricks is then accepted, if its name is new to that pipe, and leaves the set in weight.
 - `audit`, `status`, `out`, `changes` and `fit` never open the logbook for writing.
 
-## What's only tested
-- That the files keep each confirmed record, and never part of one. Changes and checkpoints are tried
-  under simulated kills, power cuts and disk failures, and beside other commands.
-- Reading the command line, the printed reports, finding what changed since an opening, and the
-  audit's comparison.
-- test/season.py logs a season on 80 sets through the built program, kills it along the way, and
-  compares its answers with a plain model's.
+The proofs don't rule out a panic, such as from running out of memory.
 
-Ranges, names and the log's checksums are checked at run time, as they're read.
+## What's only tested
+- That the files keep each confirmed record, and never part of one, and that a restart replays them
+  all in order. Every kind of entry, and a first and a second checkpoint, are tried under simulated
+  kills, power cuts and disk failures. So are generated runs of entries and checkpoints, under the
+  last two. Some changes and a checkpoint are also tried beside other commands.
+- That an entry really is absent after exit 3, and that a folder with a missing file is refused.
+- Reading the command line, turning it into an entry, and printing the reports from the proved
+  answers. That includes which entry a failed audit names.
+- test/season.py logs a season on some 80 sets through the built program, kills it along the way, and
+  compares `status`, `out`, `changes`, `fit` and `audit` with a plain model's answers.
+
+Ranges, names and the log's checksums are checked at run time, as they're read. Nothing detects a
+file that has lost its end, so an audit of one sees a shorter season, and passes.
 
 ## The code
-- src/rigging has the rules, and can't reach the outside world.
+- src/rigging has the rules, and can't reach the outside world. Its ledger.stet says what entries add
+  up to, for the claims to compare the code with.
 - src/journal keeps a season in a write-ahead log, with checkpoints. Only it may touch files.
 - src/crew has the command's arguments, reports and messages.
 
