@@ -472,6 +472,22 @@ test "every command says which file is missing, and none touches the other" with
   })
 }
 
+test "a logbook that has lost its last entry is refused, and left as it is" with scenarios {
+  with_rail(() => {
+    log(["hang 1 wall 200"])
+    whole = read_file_bytes("book/rail.0") else panic("the season is in this file")
+    write_file("book/rail.0", whole[..whole.find_bytes("wall") else panic("it was logged")])
+    left = saved_files()
+
+    for command in ["out", "audit", "fit 300", "bricks 2 --add 1", "install 3 {hardware}"] {
+      result = run_command("book {command}")
+      expect (result.exit_code, result.stdout) == (3, "")
+      expect result.stderr.contains("is damaged")
+      expect saved_files() == left
+    }
+  })
+}
+
 test "the empty files that a crash in the first install leaves are no logbook" with scenarios {
   left = each(log_files[..1], log_files[1..], log_files[..])
   scenarios.run(main, autostart: false, () => {
