@@ -161,3 +161,88 @@ test "through any run of entries, checkpoints and faults, just what was confirme
     expected = found
   }
 }
+
+type Acts = List<(FewSets, Act)> where it.size <= 12
+
+// Logs a season, and returns it with the folder's files as each command left them. Only the first
+// `checkpointed` acts may make a checkpoint, so that a run of plain entries can follow one.
+fn log_season(acts: Acts, checkpointed: Size) -> (Season, List<Map<Text, List<u8>>>) {
+  var confirmed = Season.new(), versions = List<Map<Text, List<u8>>>()
+  first: Acts = [(1, :install)]
+  for position, (set, act) in first + acts {
+    var book = open_or_create("book")
+    if position < checkpointed { book.log.set_checkpoint_size(1) }
+    book.record(logged(event_for(set, act))) catch Refusal(_) {}
+    confirmed = book.season
+    wal.ended(book.log)
+    versions.push(Fs.files)
+  }
+
+  (confirmed, versions)
+}
+
+// A distance is counted back from the end of what's written, which is where the latest entries are.
+type Distance = Int where 0 <= it <= 400
+
+type Damage = cut(Distance) | zeroed(Distance) | flipped(Distance) | removed | older(Size)
+
+fn damage_file(path: Str, damage: Damage, versions: [Map<Text, List<u8>>]) {
+  whole = copy Fs.files[path]
+  end = whole.find_last_where(byte => byte != 0) else 0
+  left: List<u8>? = match damage {
+    :cut(back) => copy whole[..max(end - back, 0)]
+    :zeroed(back) => List.filled_by(whole.size, at => if at < end - back { whole[at] } else { 0 })
+    :flipped(back) =>
+      List.filled_by(whole.size, at => if at == end - back { whole[at] ^ 1 } else { whole[at] })
+    :removed => none
+    :older(version) => versions[version % versions.size].get(path)
+  }
+
+  if left is some(contents) {
+    Fs.write_file(path, contents)
+  } else {
+    _ = Fs.files.swap_remove(path)
+  }
+}
+
+test "whatever becomes of one file, the season is all there, or is refused and left as it is" (
+  acts: Acts,
+  checkpointed: Size,
+  back: Distance,
+  version: Size,
+) {
+  (confirmed, versions) = log_season(acts, checkpointed % 8)
+  expect read("book") == confirmed
+  damage = each(Damage.cut(back), :zeroed(back), :flipped(back), :removed, :older(version))
+  damage_file(each(Fs.files.keys().sorted()), damage, versions)
+  left = copy Fs.files
+
+  found = read("book") catch trouble {
+    expect trouble is not :no_logbook
+    expect open("book") fails
+    expect open_or_create("book") fails
+    expect Fs.files == left
+    return
+  }
+
+  expect found == confirmed and open("book").season == confirmed
+}
+
+test "a copy that was cut short never passes for the whole season without a word" (
+  acts: Acts,
+  checkpointed: Size,
+  back: Distance,
+  is_copied: [Bool; 4],
+) {
+  (confirmed, versions) = log_season(acts, checkpointed % 8)
+  paths = Fs.files.keys().sorted()
+  interrupted = each(paths)
+  damage_file(interrupted, :cut(back), versions)
+  for position, path in paths {
+    if path != interrupted and not is_copied[position] { _ = Fs.files.swap_remove(path) }
+  }
+
+  lines_before = Log.line.calls.size
+  found = read("book") catch _ { return }
+  expect found == confirmed or Log.line.calls.size > lines_before
+}
