@@ -15,9 +15,11 @@ SPEC.md is silent on these. Each has the answer that the program goes by for now
 - **What about the bare pipe, and double-purchase sets?** Loads and bricks are counted above the bare
   pipe and the bricks that balance it. A pound on the arbor balances a pound on the pipe, so a
   double-purchase set has to be installed with half its bricks' real weight.
-- **Can a logbook be used with one of its two files missing?** No, even if the other seems to have the
+- **Can a logbook be used with rail.0 or rail.1 missing?** No, even if the other seems to have the
   whole season, since it could be an older one. Every command calls it damaged. But a lone empty file
-  is no logbook, since that's what a crash in the first `install` leaves.
+  with no tally is no logbook, since that's what a crash in the first `install` leaves.
+- **Can one be used with no rail.tally?** Yes, with a warning, and its audit can pass. A logbook from
+  an earlier version has none, but nor may a copy that was cut short. Refusing would shut out both.
 
 ## Rules that must always hold
 1. A change to a pipe and its arbor is in the logbook whole or not at all, whenever a crash comes.
@@ -29,6 +31,7 @@ SPEC.md is silent on these. Each has the answer that the program goes by for now
 6. An audit sees the whole season, and changes nothing.
 7. The chief is never told that a set can take a piece that it can't.
 8. The crew is never told that nothing was recorded when the entry may be in the logbook.
+9. A logbook that has fewer entries than its tally is never answered from, or written to.
 
 ## Other rules
 - Sets are numbered from 1. A set stays on the rail for the season, and a new season is a new folder.
@@ -44,5 +47,6 @@ SPEC.md is silent on these. Each has the answer that the program goes by for now
   not by their times, which are the machine's clock in UTC. It exits with 3 if an entry before the
   opening breaks the rules, as only happens in a logbook that fails its audit.
 - `fit` advises the count of bricks that's nearest to even, and the smaller count in a tie.
+- If an entry is saved and its tally can't be, the change is confirmed, with a warning.
 - A change waits some 20 s for another that's being written, and then gives up. A question doesn't
   wait, so it may see a whole change that's still being saved, and that a failing disk then loses.

@@ -51,13 +51,16 @@ look at `status` before you repeat it, since it may have been kept.
 | 5 | It's done, but its output couldn't be written. |
 
 The folder's files are readable only by whoever created them. To hand the logbook to an inspector,
-or to back it up, copy the whole folder between commands. A copy that was cut short can read as a
-shorter season, so compare the count of entries at the end of both audits.
+or to back it up, copy the whole folder between commands.
 
-The folder has two files, rail.0 and rail.1, and the season moves between them. If one is missing,
-every command says so and changes nothing. With no backup to restore, copy the folder, put an empty
-file in the missing one's place, and audit the copy. That says it's damaged if the season went with
-the file. If it passes, check that its last entry is the last that the crew logged.
+The season moves between two files, rail.0 and rail.1, and rail.tally counts its confirmed entries.
+If a file is damaged, one of the two is missing, or they hold fewer entries than the tally, every
+command says so and changes nothing. If the tally is missing, commands carry on with a warning, until
+a change starts a new one. A copy that gives that warning may have been cut short.
+
+With no backup to restore, copy the folder, remove the copy's rail.tally, put an empty file in the
+place of a missing rail.0 or rail.1, and audit the copy. If it passes, log again whatever the crew
+did after its last entry.
 
 ## What's proved
 - An arbor's bricks are between none and its capacity. A pipe's load is the sum of its pieces, and is
@@ -73,6 +76,9 @@ the file. If it passes, check that its last entry is the last that the crew logg
 - After any run of entries and checkpoints, replaying their records gives the rail and the history
   that were confirmed, and that season passes an audit. A checkpoint is made only from the season
   with the entry that was just saved. These proofs stop at the records' bytes.
+- No command uses a logbook unless it first read at least as many entries as the tally has, if there
+  is one. Recording an entry sets the tally to its number, and only once the log has accepted it.
+  Reading and writing the tally's file are only tested.
 - An audit passes exactly when each entry kept the rules in its turn, and the rail on record has just
   the sets, pieces, bricks, limits and lockouts that the entries add up to. Otherwise it never exits
   with 0. One that passes hands its report every entry that was read, once and in order, with the rail
@@ -92,19 +98,24 @@ The proofs don't rule out a panic, such as from running out of memory.
   all in order. Every kind of entry, and a first and a second checkpoint, are tried under simulated
   kills, power cuts and disk failures. So are generated runs of entries and checkpoints, under the
   last two. Some changes and a checkpoint are also tried beside other commands.
-- That an entry really is absent after exit 3, and that a folder with a missing file is refused.
+- That an entry really is absent after exit 3.
+- That with any one file cut, zeroed, changed, missing or out of date, the season is either all there
+  or is refused and left as it is. And that a copy that was cut short is refused or warned of, unless
+  it has the whole season.
 - Reading the command line, turning it into an entry, and printing the reports from the proved
   answers. That includes which entry a failed audit names.
 - test/season.py logs a season on some 80 sets through the built program, kills it along the way, and
   compares `status`, `out`, `changes`, `fit` and `audit` with a plain model's answers.
 
 Ranges, names and the log's checksums are checked at run time, as they're read. Nothing detects a
-file that has lost its end, so an audit of one sees a shorter season, and passes.
+whole folder that's out of date, or the loss of an entry that a crash or a failing disk kept out of
+the tally.
 
 ## The code
 - src/rigging has the rules, and can't reach the outside world. Its ledger.stet says what entries add
   up to, for the claims to compare the code with.
-- src/journal keeps a season in a write-ahead log, with checkpoints. Only it may touch files.
+- src/journal keeps a season in a write-ahead log, with checkpoints and a tally. Only it may touch
+  files.
 - src/crew has the command's arguments, reports and messages.
 
 A checkpoint carries the season's history too, so every command reads all of it. With 8,000 entries,

@@ -7,10 +7,11 @@ import rigging/measures { Limits }
 import rigging/season { Event, Season }
 import server/scenarios {
   CommandResult, check_all_or_nothing, check_concurrent, main_host, move_clock, power_loss,
-  read_file_bytes, remove_file, run_command, start_command, write_file,
+  read_file, read_file_bytes, remove_file, run_command, start_command, write_file,
 }
 
 const hardware = "--rating 500 --capacity 10 --brick 25 --tolerance 15"
+const tally_file = "book/rail.tally"
 
 // Runs a scene on a rail with two sets. Set 1 carries a drop, in weight, and set 2 is empty.
 fn with_rail(scene: fn()) {
@@ -279,6 +280,7 @@ fn with_forged_book(events: [Event], scene: fn()) {
       wal.ended(journal)
     })
 
+    write_file(tally_file, "\{\"entries\":{history.size}}")
     scene()
   })
 }
@@ -318,6 +320,9 @@ test "changes says so if it can't replay the season up to the opening" with scen
 
 const reads: List<Text> = ["book status", "book audit"]
 
+// A fault may leave the tally behind the log. If it were ahead or torn, the reads would fail.
+const may_lag: List<Text> = [tally_file]
+
 table Interrupted | command: Text {
   hang            | "book hang 1 wall 150 --add 6"
   strike          | "book strike 1 drop --pull 4"
@@ -334,13 +339,13 @@ test "whatever fails, a change is there whole or not at all" with scenarios {
   change = each(Interrupted.all)
   with_rail(() => {
     log(["lockout 2 Lear --heavy arbor --up-to 75"])
-    check_all_or_nothing(change.command, reads: reads)
+    check_all_or_nothing(change.command, reads: reads, ignored_files: may_lag)
   })
 }
 
 test "whatever fails, the first entry is there whole or there's no logbook" with scenarios {
   scenarios.run(main, autostart: false, () => {
-    check_all_or_nothing("book install 1 {hardware}", reads: reads)
+    check_all_or_nothing("book install 1 {hardware}", reads: reads, ignored_files: may_lag)
   })
 }
 
@@ -374,7 +379,7 @@ fn add_brick_on_failing_disk(passing: Int, failing: Size) -> Int {
 
 test "on a failing disk, exit 0 means recorded, 3 not recorded, and 4 unknown" with scenarios {
   var exit_codes = Set<Int>()
-  for passing in 0..8 {
+  for passing in 0..16 {
     for failing in [1, 2, 100] {
       with_rail(() => {
         _ = exit_codes.add(add_brick_on_failing_disk(passing, failing))
@@ -404,7 +409,7 @@ test "whatever fails during a checkpoint, the season is kept" with scenarios {
 
   // If the disk won't empty the file that the checkpoint replaced, its old bytes stay there unread.
   with_rail(() => {
-    check_all_or_nothing("book {command}", reads: reads, ignored_files: ["book/rail.0"])
+    check_all_or_nothing("book {command}", reads: reads, ignored_files: may_lag + ["book/rail.0"])
   })
 }
 
@@ -426,13 +431,15 @@ test "whatever fails after a checkpoint, or during the next one, the season is k
   with_rail(() => {
     log(earlier)
     replaced: List<Text> = if is_due { ["book/rail.1"] } else { [] }
-    check_all_or_nothing("book {command}", reads: reads, ignored_files: replaced)
+    check_all_or_nothing("book {command}", reads: reads, ignored_files: may_lag + replaced)
   })
 }
 
 const log_files: List<Text> = ["rail.0", "rail.1"]
 
-fn saved_files() -> List<List<u8>?> { log_files.map(name => read_file_bytes("book/{name}")) }
+fn saved_files() -> List<List<u8>?> {
+  log_files.map(name => read_file_bytes("book/{name}")) + [read_file_bytes(tally_file)]
+}
 
 test "every command says which file is missing, and none touches the other" with scenarios {
   has_checkpoint = each(false, true)
@@ -479,12 +486,32 @@ test "a logbook that has lost its last entry is refused, and left as it is" with
     write_file("book/rail.0", whole[..whole.find_bytes("wall") else panic("it was logged")])
     left = saved_files()
 
+    loss = "it ends at entry 3, but entry 4 was confirmed"
+    stderr = "flyrail: the logbook in book is damaged: {loss}. Restore a backup\n"
     for command in ["out", "audit", "fit 300", "bricks 2 --add 1", "install 3 {hardware}"] {
-      result = run_command("book {command}")
-      expect (result.exit_code, result.stdout) == (3, "")
-      expect result.stderr.contains("is damaged")
+      expect run_command("book {command}") == CommandResult { exit_code: 3, stderr }
       expect saved_files() == left
     }
+
+    // This is README.md's last resort.
+    remove_file(tally_file)
+    expect run_command("book hang 1 wall 200").stdout.starts_with("entry 4: ")
+    expect printed("out")[1].ends_with("200 lb pipe-heavy  OUT OF WEIGHT")
+  })
+}
+
+test "a logbook with no tally is used with a warning, until a change starts one" with scenarios {
+  with_rail(() => {
+    stdout = run_command("book audit").stdout
+    remove_file(tally_file)
+    stderr = "flyrail: rail.tally is missing, so check that this logbook has its latest entries\n"
+    expect run_command("book audit") == CommandResult { stdout, stderr }
+    expect read_file(tally_file) is none
+
+    expect run_command("book opening Hamlet")
+      == CommandResult { stdout: "entry 4: Hamlet opened\n", stderr }
+    expect read_file(tally_file) == `{"entries":4}`
+    expect printed("out") == ["no set is out of weight"]
   })
 }
 

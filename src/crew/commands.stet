@@ -13,7 +13,7 @@ import ./reports
 pub fn run(folder: Path, command: Command) -> Text fails Refusal | Trouble | Discrepancy {
   // A question never opens the logbook for writing.
   claim if command is :audit | :status(_) | :out | :changes(_, _) | :fit(_) {
-    logbook.open_or_create never called
+    logbook.open never called and logbook.open_or_create never called
   }
 
   // A change is confirmed only once it has been recorded.
@@ -21,7 +21,12 @@ pub fn run(folder: Path, command: Command) -> Text fails Refusal | Trouble | Dis
     logbook.Logbook.record returned _
   }
 
-  claim never uses files except [files.read, logbook.open_or_create, logbook.Logbook.record]
+  claim never uses files except [
+    files.read,
+    logbook.open,
+    logbook.open_or_create,
+    logbook.Logbook.record,
+  ]
 
   match command {
     :install(set, hardware) => record(folder, :install(set, hardware.limits()))

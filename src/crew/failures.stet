@@ -41,6 +41,10 @@ pub fn report_trouble(folder: Str, trouble: Trouble) -> u8 {
     :no_logbook => report(3, "there's no logbook in {folder}. Installing a set starts one")
     :missing_file(name) =>
       report(3, "the logbook in {folder} is damaged: {name} is missing. Restore a backup")
+    :lost_entries(found, confirmed) => {
+      loss = "it ends at entry {found}, but entry {confirmed} was confirmed"
+      report(3, "the logbook in {folder} is damaged: {loss}. Restore a backup")
+    }
     :busy => report(3, "the logbook in {folder} is busy with another command. Try again")
     :unreadable(e) => report(3, "can't open the logbook in {folder}: {e}")
     :not_saved(e) => report(3, "nothing was recorded: {e}")

@@ -7,6 +7,7 @@ import io
 import rigging/season { Entry, Refusal, Season }
 import server/wal
 import ./records
+import ./tally
 
 const log_name = "rail"
 const first_file: Text = "{log_name}.0"
@@ -18,33 +19,42 @@ const checkpoint_bytes = 16 * 1024
 pub type Trouble =
   | no_logbook
   | missing_file(name: Text)
+  | lost_entries(found: Size, confirmed: Size)
   | busy
   | unreadable(error.Error)
   | not_saved(error.Error)
   | maybe_saved(error.Error)  // The disk failed, and the entry couldn't be taken back out.
 
 // While one is open, no other process can write to its folder's log.
-pub unique type Logbook { pub readonly season: Season, log: wal.BlockingLog }
+pub unique type Logbook { pub readonly season: Season, folder: Path, log: wal.BlockingLog }
 
 pub fn open_or_create(folder: Path) -> Logbook fails Trouble {
-  check_no_file_is_lost(folder)
+  claim before open_log(_) { whole_season returned _ }
+
+  _ = whole_season(folder)
+  open_log(folder)
+}
+
+pub fn open(folder: Path) -> Logbook fails Trouble {
+  claim before open_log(_) { whole_season returned _ }
+
+  _ = read(folder)
+  book = open_log(folder)
+
+  // The read may have seen a first entry that a failing disk has lost since.
+  if book.season.entries.is_empty() { fail Trouble.no_logbook }
+  book
+}
+
+// This makes any file that's missing, and cuts off a broken end. So read the logbook first, or a
+// mistyped folder would get a log of its own, and a damaged one would be written over.
+fn open_log(folder: Path) -> Logbook fails Trouble {
   when_free(() => {
     var season = Season.new()
     var log = wal.open_blocking(folder, log_name, saved => records.replay(edit season, saved))
     log.set_checkpoint_size(checkpoint_bytes)
-    Logbook { season, log }
+    Logbook { season, folder, log }
   })
-}
-
-// This looks before it opens, so that a mistyped folder doesn't get a log of its own.
-pub fn open(folder: Path) -> Logbook fails Trouble {
-  if size_of(folder, first_file) is none and size_of(folder, second_file) is none {
-    fail Trouble.no_logbook
-  }
-
-  book = open_or_create(folder)
-  if book.season.entries.is_empty() { fail Trouble.no_logbook }
-  book
 }
 
 // Returns once the entry is on disk.
@@ -67,6 +77,12 @@ pub fn Logbook.record(edit self, entry: Entry) fails Refusal | Trouble {
     wal.BlockingLog.append returned _ and season.follows(old @season, entry, saved)
   }
 
+  // A tally that ran ahead of the log would make a sound logbook look damaged.
+  claim if succeeds { tally.save called }
+  claim before tally.save(_, entries) {
+    wal.BlockingLog.append returned _ and entries == (old @season).entries.size + 1
+  }
+
   pending = @season.begin(entry)
   @log.append(records.encode_entry(pending.entry)) catch e {
     pending.cancel()
@@ -74,6 +90,7 @@ pub fn Logbook.record(edit self, entry: Entry) fails Refusal | Trouble {
   }
 
   @season.commit(take pending)
+  tally.save(@folder, @season.entries.size)
 
   // This comes after the commit, or the checkpoint would leave the entry out.
   @log.checkpoint_if_due(put => put(records.encode_checkpoint(@season)))
@@ -82,16 +99,43 @@ pub fn Logbook.record(edit self, entry: Entry) fails Refusal | Trouble {
 // Rebuilds the season without writing or locking anything.
 pub fn read(folder: Path) -> Season fails Trouble {
   claim never uses files except [files.read]
+  claim if succeeds { whole_season returned result }
+
+  season = whole_season(folder)
+
+  // A crash during the very first entry can leave a log with nothing in it.
+  if season.entries.is_empty() { fail Trouble.no_logbook }
+  season
+}
+
+// The season has no entries if there's no log.
+fn whole_season(folder: Path) -> Season fails Trouble {
+  claim if succeeds {
+    any tally.load returned tallied { result.entries.size >= (tallied else 0) }
+  }
+
+  // In the opposite order, an entry that's saved between the two would seem to have been lost.
+  claim before wal.read(_, _, _) { tally.load returned _ }
 
   check_no_file_is_lost(folder)
+  tallied = tally.load(folder) catch e { fail Trouble.unreadable(e) }
   season = when_free(() => {
     var replayed = Season.new()
     wal.read(folder, log_name, saved => records.replay(edit replayed, saved))
     replayed
-  })
+  }) catch :no_logbook {
+    Season.new()
+  }
 
-  // A crash during the very first entry can leave a log with nothing in it.
-  if season.entries.is_empty() { fail Trouble.no_logbook }
+  found = season.entries.size
+  match tallied {
+    some(confirmed) => if found < confirmed { fail Trouble.lost_entries(found, confirmed) }
+
+    // It isn't refused, since a logbook from before there were tallies has none, and nor has one
+    // whose first entry was followed by a crash.
+    none => if found > 0 { tally.warn_of_none() }
+  }
+
   season
 }
 
