@@ -115,6 +115,14 @@ test "a value that's out of range is a wrong command line" with scenarios {
   })
 }
 
+test "a name that ends in a no-break space can't open a show a second time" with scenarios {
+  with_rail(() => {
+    log(["opening Hamlet", "bricks 1 --pull 1"])
+    expect run_command("book opening 'Hamlet\u{a0}'").exit_code == 2
+    expect printed("changes 1")[2].ends_with("pulled 1 brick")
+  })
+}
+
 test "only installing a set starts a logbook" with scenarios {
   with_rail(() => {
     message = "flyrail: there's no logbook in boko. Installing a set starts one\n"
