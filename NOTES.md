@@ -36,8 +36,8 @@ SPEC.md is silent on these. Each has the answer that the program goes by for now
 ## Other rules
 - Sets are numbered from 1. A set stays on the rail for the season, and a new season is a new folder.
 - No entry is ever edited or removed. A mistake is put right by another entry.
-- A piece's name is unique on its pipe, and names are compared exactly, so `Drop` isn't `drop`. A name
-  is one line of text, with no space at either end.
+- A piece's name is unique on its pipe, and names are compared exactly, so `Drop` isn't `drop`. A new
+  name is one line of text, with no space of any kind at either end.
 - A difference of exactly the tolerance is in weight.
 - A set has one lockout at a time, which has to be released before another is logged. A locked-out set
   can still be changed.

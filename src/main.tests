@@ -4,7 +4,7 @@ import tasks
 import rigging/forgeries { forged }
 import rigging/lineset { Lineset }
 import rigging/measures { Limits }
-import rigging/season { Event, Season }
+import rigging/season { Entry, Event, Season }
 import server/scenarios {
   CommandResult, check_all_or_nothing, check_concurrent, main_host, move_clock, power_loss,
   read_file, read_file_bytes, remove_file, run_command, start_command, write_file,
@@ -120,6 +120,21 @@ test "a name that ends in a no-break space can't open a show a second time" with
     log(["opening Hamlet", "bricks 1 --pull 1"])
     expect run_command("book opening 'Hamlet\u{a0}'").exit_code == 2
     expect printed("changes 1")[2].ends_with("pulled 1 brick")
+  })
+}
+
+test "no new name has any kind of space at either end" with scenarios {
+  space = each(" ", "\u{a0}", "\u{2009}", "\u{202f}", "\u{3000}")
+  with_rail(() => {
+    for (name, exit_code) in [(space, 2), ("{space}a", 2), ("a{space}", 2), ("a{space}b", 0)] {
+      for command in [
+        "hang 1 '{name}' 5",
+        "lockout 1 '{name}' --heavy pipe --up-to 5",
+        "opening '{name}'",
+      ] {
+        expect run_command("book {command}").exit_code == exit_code
+      }
+    }
   })
 }
 
@@ -313,6 +328,18 @@ test "a failed audit says why, exits with 3 and changes no file" with scenarios 
 
   with_forged_book([:change(1, :reweight(-1)), :change(1, :reweight(3))], () => {
     expect_failed_audit("entry 2 breaks the rules")
+  })
+}
+
+test "a name on record that ends in a no-break space can still be used" with scenarios {
+  events: List<Event> = [:change(1, :reweight(2)), :opening("Lear\u{a0}")]
+  with_forged_book(events, () => {
+    main_host().run_function(() => {
+      var book = logbook.open("book")
+      book.record(Entry { at: Clock.now(), event: :change(1, :hang("drop\u{a0}", 50, 0)) })
+    })
+
+    log(["strike 1 'drop\u{a0}'", "changes 1 --show 'Lear\u{a0}'", "audit"])
   })
 }
 

@@ -2,6 +2,7 @@
 pub module
 
 import cli
+import unicode
 import rigging/lineset { Side }
 import rigging/measures { BrickCount, Limits, Name, PositiveWeight, SetNumber, Weight }
 
@@ -11,17 +12,21 @@ pub data Arguments { logbook: cli.File, command: Command }
 pub type Command =
   | install(set: SetNumber, Hardware)  // add an empty lineset
   | rerate(set: SetNumber, Hardware)  // correct a set's limits
-  | hang(set: SetNumber, piece: Name, weight: PositiveWeight, Bricks)  // hang a piece and bricks
+  | hang(set: SetNumber, piece: NewName, weight: PositiveWeight, Bricks)  // hang a piece and bricks
   | strike(set: SetNumber, piece: Name, Bricks)  // strike a piece and bricks
   | bricks(set: SetNumber, SomeBricks)  // add or pull bricks alone
-  | lockout(set: SetNumber, show: Name, Allowance)  // lock a set out of balance
+  | lockout(set: SetNumber, show: NewName, Allowance)  // lock a set out of balance
   | release(set: SetNumber)  // end a set's lockout
-  | opening(show: Name)  // log a show's opening night
+  | opening(show: NewName)  // log a show's opening night
   | status(set: SetNumber?)  // show the rail, or one set
   | out  // list sets out of weight
   | changes(set: SetNumber, Since)  // show changes since opening
   | fit(weight: PositiveWeight)  // find sets for a new piece
   | audit  // replay the season, read-only
+
+// Name only rules out ASCII spaces. It can't be narrowed, since a logbook may already have a name
+// that ends in another kind, which still has to be read, struck and asked about.
+pub type NewName = Name where it == unicode.trim(it), "can't have a space at either end"
 
 pub data Hardware {
   rating: Weight,         // the most that the batten may carry
