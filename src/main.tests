@@ -425,6 +425,20 @@ test "on a failing disk, exit 0 means recorded, 3 not recorded, and 4 unknown" w
   expect exit_codes == Set.of([0, 3, 4])
 }
 
+test "after exit 4, status warns that a restart may lose the entry that it shows" with scenarios {
+  with_rail(() => {
+    // The entry is written, but can be neither synced nor taken back out.
+    main_host().edit_disk(disk => { disk.failing_changes = [6] + List.filled(99, 0) })
+    expect run_command("book bricks 2 --add 1").exit_code == 4
+    main_host().edit_disk(disk => { disk.failing_changes = [] })
+
+    look = run_command("book status 2")
+    power_loss()
+    expect look.stdout.contains("1 brick,") and printed("status 2")[0].contains("0 bricks,")
+    expect look.stderr != ""
+  })
+}
+
 // One entry with this name is large enough to make a checkpoint due.
 const long_name: Text = "x".repeat(17_000)
 
