@@ -162,6 +162,28 @@ test "through any run of entries, checkpoints and faults, just what was confirme
   }
 }
 
+// Once the disk fails, it goes on failing, so that a record can't be taken back out.
+data Try { set: FewSets, act: Act, fails_after: Passing?, restarts: Bool }
+type Tries = List<Try> where it.size <= 20
+
+test "whatever a question shows with no warning is still there after a restart" (tries: Tries) {
+  expect record_and_exit(logged(:install(1, limits))) == :confirmed
+  for Try { set, act, fails_after, restarts } in tries {
+    if fails_after is some(passing) { Disk.failing_changes = [passing] + List.filled(99, 0) }
+    outcome = record_and_exit(logged(event_for(set, act)))
+    Disk.failing_changes = []
+    lines_before = Log.line.calls.size
+    shown = read("book")
+    has_warned = Log.line.calls.size > lines_before
+    if fails_after is none and outcome is :confirmed { expect not has_warned }
+
+    if restarts {
+      Disk.restart(Sim.below(10))
+      expect has_warned or read("book") == shown
+    }
+  }
+}
+
 type Acts = List<(FewSets, Act)> where it.size <= 12
 
 // Logs a season, and returns it with the folder's files as each command left them. Only the first
