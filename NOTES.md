@@ -32,6 +32,7 @@ SPEC.md is silent on these. Each has the answer that the program goes by for now
 7. The chief is never told that a set can take a piece that it can't.
 8. The crew is never told that nothing was recorded when the entry may be in the logbook.
 9. A logbook that has fewer entries than its tally is never answered from, or written to.
+10. An entry that a restart could lose is never shown without a warning.
 
 ## Other rules
 - Sets are numbered from 1. A set stays on the rail for the season, and a new season is a new folder.
@@ -49,4 +50,4 @@ SPEC.md is silent on these. Each has the answer that the program goes by for now
 - `fit` advises the count of bricks that's nearest to even, and the smaller count in a tie.
 - If an entry is saved and its tally can't be, the change is confirmed, with a warning.
 - A change waits some 20 s for another that's being written, and then gives up. A question doesn't
-  wait, so it may see a whole change that's still being saved, and that a failing disk then loses.
+  wait, so it may show a whole change that's still being saved, with a warning.

@@ -38,8 +38,10 @@ set    pipe   rating  bricks  difference        state
   1  200 lb  1000 lb    6/30  50 lb pipe-heavy  OUT OF WEIGHT
 ```
 
-A change is on disk by the time that its `entry N` line is printed. If a crash comes before that,
-look at `status` before you repeat it, since it may have been kept.
+A change is on disk by the time that its `entry N` line is printed. If a crash or exit 4 comes before
+that, look at `status` before you repeat it, since it may have been kept. If `status` shows it with a
+warning, a restart may still lose it, so look again after a restart. The next change that's confirmed
+makes it safe.
 
 | Exit code | Meaning |
 |-|-|
@@ -77,8 +79,9 @@ did after its last entry.
   that were confirmed, and that season passes an audit. A checkpoint is made only from the season
   with the entry that was just saved. These proofs stop at the records' bytes.
 - No command uses a logbook unless it first read at least as many entries as the tally has, if there
-  is one. Recording an entry sets the tally to its number, and only once the log has accepted it.
-  Reading and writing the tally's file are only tested.
+  is one. If it read any that the tally lacks, it gives a warning. Recording an entry sets the tally
+  to its number, and only once the log has accepted it. Reading and writing the tally's file are only
+  tested.
 - An audit passes exactly when each entry kept the rules in its turn, and the rail on record has just
   the sets, pieces, bricks, limits and lockouts that the entries add up to. Otherwise it never exits
   with 0. One that passes hands its report every entry that was read, once and in order, with the rail
@@ -98,7 +101,8 @@ The proofs don't rule out a panic, such as from running out of memory.
   all in order. Every kind of entry, and a first and a second checkpoint, are tried under simulated
   kills, power cuts and disk failures. So are generated runs of entries and checkpoints, under the
   last two. Some changes and a checkpoint are also tried beside other commands.
-- That an entry really is absent after exit 3.
+- That an entry really is absent after exit 3, and that a restart keeps whatever a question showed
+  with no warning.
 - That with any one file cut, zeroed, changed, missing or out of date, the season is either all there
   or is refused and left as it is. And that a copy that was cut short is refused or warned of, unless
   it has the whole season.

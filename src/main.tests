@@ -384,6 +384,9 @@ test "whatever fails, the first entry is there whole or there's no logbook" with
   })
 }
 
+const may_be_lost =
+  "flyrail: a restart may lose what follows entry 3, until a change is confirmed\n"
+
 // Adds a brick to set 2, on a disk that lets some changes through and then fails some in a row.
 // Checks that the exit code is true to the logbook, now and after a power cut, and returns it.
 fn add_brick_on_failing_disk(passing: Int, failing: Size) -> Int {
@@ -397,7 +400,10 @@ fn add_brick_on_failing_disk(passing: Int, failing: Size) -> Int {
 
   for has_power_failed in [false, true] {
     if has_power_failed { power_loss() }
-    is_kept = printed("status 2")[0].contains("1 brick,")
+    look = run_command("book status 2")
+    is_kept = look.stdout.contains("1 brick,")
+    is_unconfirmed = is_kept and read_file(tally_file) != `{"entries":4}`
+    expect (look.exit_code, look.stderr) == (0, if is_unconfirmed { may_be_lost } else { "" })
     if not is_kept { expect printed("audit") == before }
     match result.exit_code {
       0 => expect is_kept and result.stdout.starts_with("entry 4: ")
@@ -435,7 +441,7 @@ test "after exit 4, status warns that a restart may lose the entry that it shows
     look = run_command("book status 2")
     power_loss()
     expect look.stdout.contains("1 brick,") and printed("status 2")[0].contains("0 bricks,")
-    expect look.stderr != ""
+    expect look.stderr == may_be_lost
   })
 }
 

@@ -114,6 +114,10 @@ fn whole_season(folder: Path) -> Season fails Trouble {
     any tally.load returned tallied { result.entries.size >= (tallied else 0) }
   }
 
+  claim if succeeds and Log.line never called {
+    any tally.load returned tallied { result.entries.size == (tallied else 0) }
+  }
+
   // In the opposite order, an entry that's saved between the two would seem to have been lost.
   claim before wal.read(_, _, _) { tally.load returned _ }
 
@@ -129,7 +133,10 @@ fn whole_season(folder: Path) -> Season fails Trouble {
 
   found = season.entries.size
   match tallied {
-    some(confirmed) => if found < confirmed { fail Trouble.lost_entries(found, confirmed) }
+    some(confirmed) if found < confirmed => fail Trouble.lost_entries(found, confirmed)
+
+    // A command was interrupted, or is still at work, so its entry may be only in memory.
+    some(confirmed) => if found > confirmed { tally.warn_of_later_entries(confirmed) }
 
     // It isn't refused, since a logbook from before there were tallies has none, and nor has one
     // whose first entry was followed by a crash.

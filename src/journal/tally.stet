@@ -31,6 +31,10 @@ internal fn save(folder: Path, entries: Size) {
   }
 }
 
+internal fn warn_of_later_entries(tallied: Size) {
+  Log.line("flyrail: a restart may lose what follows entry {tallied}, until a change is confirmed")
+}
+
 internal fn warn_of_none() {
   Log.line("flyrail: {file_name} is missing, so check that this logbook has its latest entries")
 }
