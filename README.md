@@ -70,14 +70,16 @@ did after its last entry.
 - The rules accept every change that fits. It then moves both the pipe and the arbor, by just what it
   says, and touches no other set. A refused change moves nothing.
 - A change is confirmed only if the log has accepted it, as one record that holds both halves. No
-  command appends a second record.
+  command appends a second record. A `hang` or a `strike` is recorded with just the set, piece,
+  weight and bricks that were read from its command line.
 - A command never exits with 1, 2 or 3 if the log accepted its entry, or says that it may have. The
   second is always exit 4. The proof takes the log's word for which it was.
 - A set is judged out of weight exactly when it's past its tolerance and no lockout covers the
   difference, and the list behind `out` has exactly those sets.
 - After any run of entries and checkpoints, replaying their records gives the rail and the history
-  that were confirmed, and that season passes an audit. A checkpoint is made only from the season
-  with the entry that was just saved. These proofs stop at the records' bytes.
+  that were confirmed, and that season passes an audit. A checkpoint is encoded only from the
+  season with the entry that was just saved. These proofs stop at the records' bytes, so handing a
+  checkpoint to the log is only tested.
 - No command uses a logbook unless it first read at least as many entries as the tally has, if there
   is one. If it read any that the tally lacks, it gives a warning. Recording an entry sets the tally
   to its number, and only once the log has accepted it. Reading and writing the tally's file are only
@@ -106,8 +108,8 @@ The proofs don't rule out a panic, such as from running out of memory.
 - That with any one file cut, zeroed, changed, missing or out of date, the season is either all there
   or is refused and left as it is. And that a copy that was cut short is refused or warned of, unless
   it has the whole season.
-- Reading the command line, turning it into an entry, and printing the reports from the proved
-  answers. That includes which entry a failed audit names.
+- Reading the command line, turning the other commands into entries, and printing the reports from
+  the proved answers. That includes which entry a failed audit names.
 - test/season.py logs a season on some 80 sets through the built program, kills it along the way, and
   compares `status`, `out`, `changes`, `fit` and `audit` with a plain model's answers.
 

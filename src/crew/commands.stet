@@ -6,7 +6,7 @@ import journal/logbook { Trouble }
 import rigging/history { Discrepancy }
 import rigging/lineset { Lockout }
 import rigging/season { Entry, Event, Refusal }
-import ./arguments { Command }
+import ./arguments { Bricks, Command }
 import ./reports
 
 // Returns what to print. The logbook is closed by then, so a slow reader holds nobody up.
@@ -19,6 +19,17 @@ pub fn run(folder: Path, command: Command) -> Text fails Refusal | Trouble | Dis
   // A change is confirmed only once it has been recorded.
   claim if succeeds and command is not :audit | :status(_) | :out | :changes(_, _) | :fit(_) {
     logbook.Logbook.record returned _
+  }
+
+  // Neither half of a pair is dropped or altered on its way from the command to the logbook.
+  claim before logbook.Logbook.record(_, entry) {
+    match command {
+      :hang(set, piece, weight, Bricks { add, pull }) =>
+        entry.event == :change(set, :hang(piece, weight, (add else 0) - (pull else 0)))
+      :strike(set, piece, Bricks { add, pull }) =>
+        entry.event == :change(set, :strike(piece, (add else 0) - (pull else 0)))
+      else => true
+    }
   }
 
   claim never uses files except [

@@ -59,6 +59,7 @@ fn open_log(folder: Path) -> Logbook fails Trouble {
 
 // Returns once the entry is on disk.
 pub fn Logbook.record(edit self, entry: Entry) fails Refusal | Trouble {
+  claim (fails Refusal(_)) == not (old @season).allows(entry.event)
   claim if succeeds { season.follows(old @season, entry, @season) }
   claim if fails { identical(@season, old @season) }
   claim if succeeds { wal.BlockingLog.append returned _ }
