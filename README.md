@@ -51,6 +51,7 @@ makes it safe.
 | 3 | The logbook is missing, busy, damaged or can't be written, or the audit failed. Nothing was recorded. |
 | 4 | The disk failed, and the change may or may not have been recorded. |
 | 5 | It's done, but its output couldn't be written. |
+| 141 | It's done, but whatever was reading its output had gone, as with `head`. |
 
 The folder's files are readable only by whoever created them. To hand the logbook to an inspector,
 or to back it up, copy the whole folder between commands.
