@@ -24,7 +24,8 @@ SPEC.md is silent on these. Each has the answer that the program goes by for now
   whole season, since it could be an older one. Every command calls it damaged. But a lone empty file
   with no tally is no logbook, since that's what a crash in the first `install` leaves.
 - **Can one be used with no rail.tally?** Yes, with a warning, and its audit can pass. A logbook from
-  an earlier version has none, but nor may a copy that was cut short. Refusing would shut out both.
+  an earlier version has none. But a copy that was cut short may have none too, and only the warning
+  shows that. Refusing would catch those copies, and shut out the earlier logbooks.
 
 ## Rules that must always hold
 1. A change to a pipe and its arbor is in the logbook whole or not at all, whenever a crash comes.

@@ -57,9 +57,9 @@ The folder's files are readable only by whoever created them. To hand the logboo
 or to back it up, copy the whole folder between commands.
 
 The season moves between two files, rail.0 and rail.1, and rail.tally counts its confirmed entries.
-If a file is damaged, one of the two is missing, or they hold fewer entries than the tally, every
-command says so and changes nothing. If the tally is missing, commands carry on with a warning, until
-a change starts a new one. A copy that gives that warning may have been cut short.
+If one of the two is missing, or they hold fewer sound entries than the tally, or the tally can't be
+read, every command says so and changes nothing. If the tally is missing, commands carry on with a
+warning, until a change starts a new one. A copy that gives that warning may have been cut short.
 
 With no backup to restore, copy the folder, remove the copy's rail.tally, put an empty file in the
 place of a missing rail.0 or rail.1, and audit the copy. If it passes, log again whatever the crew
