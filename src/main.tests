@@ -115,6 +115,48 @@ test "a value that's out of range is a wrong command line" with scenarios {
   })
 }
 
+fn expect_given_twice(command: Str, option: Str) {
+  files = saved_files()
+  result = run_command("book {command}")
+  expect (result.exit_code, result.stdout) == (2, "")
+  expect result.stderr.contains("{option} was given twice")
+  expect saved_files() == files
+}
+
+test "a second --add or --rating doesn't take the place of the first" with scenarios {
+  with_rail(() => {
+    expect_given_twice("hang 2 drop 125 --add 2 --add 3", "--add")
+    expect_given_twice("install 3 {hardware} --rating 6000", "--rating")
+    expect_given_twice("rerate 1 {hardware} --rating=500", "--rating")
+  })
+}
+
+test "no command takes an option twice, even with the same value" with scenarios {
+  (command, options) = each(
+    ("install 3", hardware),
+    ("rerate 1", hardware),
+    ("hang 1 wall 50", "--add 2"),
+    ("hang 1 wall 50", "--pull 2"),
+    ("strike 1 drop", "--add 2"),
+    ("strike 1 drop", "--pull 2"),
+    ("bricks 1", "--add 2"),
+    ("bricks 1", "--pull 2"),
+    ("lockout 1 Hamlet", "--heavy pipe --up-to 50"),
+    ("changes 1", "--show Hamlet"),
+  )
+  with_rail(() => {
+    log(["opening Hamlet"])
+    for pair in options.words().list().chunks(2) {
+      for again in [pair.join(" "), pair.join("=")] {
+        expect_given_twice("{command} {options} {again}", pair[0])
+        expect_given_twice("{command} {again} {options}", pair[0])
+      }
+    }
+
+    log(["{command} {options}"])
+  })
+}
+
 test "a name that ends in a no-break space can't open a show a second time" with scenarios {
   with_rail(() => {
     log(["opening Hamlet", "bricks 1 --pull 1"])
