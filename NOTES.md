@@ -18,8 +18,6 @@ SPEC.md is silent on these. Each has the answer that the program goes by for now
 - **Are `Hamlet` and `hamlet` the same name?** No. Names are compared exactly, so even an accent that's
   typed in two ways makes two names. A show that's opened again under another spelling becomes the
   latest opening, and `changes` then needs `--show` to look further back.
-- **What if an option is given twice?** The last one counts, so `--add 2 --add 3` records 3 bricks.
-  It could be refused instead.
 - **Can a logbook be used with rail.0 or rail.1 missing?** No, even if the other seems to have the
   whole season, since it could be an older one. Every command calls it damaged. But a lone empty file
   with no tally is no logbook, since that's what a crash in the first `install` leaves.
@@ -39,6 +37,7 @@ SPEC.md is silent on these. Each has the answer that the program goes by for now
 8. The crew is never told that nothing was recorded when the entry may be in the logbook.
 9. A logbook that has fewer entries than its tally is never answered from, or written to.
 10. An entry that a restart could lose is never shown without a warning.
+11. A command that gives an option twice records nothing.
 
 ## Other rules
 - Sets are numbered from 1. A set stays on the rail for the season, and a new season is a new folder.

@@ -47,7 +47,7 @@ makes it safe.
 |-|-|
 | 0 | It's done, even if a set is out of weight. |
 | 1 | The rules refused it, and nothing was recorded. |
-| 2 | The command line is wrong. |
+| 2 | The command line is wrong, as when it gives an option twice. Nothing was recorded. |
 | 3 | The logbook is missing, busy, damaged or can't be written, or the audit failed. Nothing was recorded. |
 | 4 | The disk failed, and the change may or may not have been recorded. |
 | 5 | It's done, but its output couldn't be written. |

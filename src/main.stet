@@ -32,7 +32,7 @@ fn main() -> u8 {
     or every cli.read<Arguments> returned asked { asked.command is not :audit }
     or any logbook.read returned on_record { ledger.adds_up(on_record) }
 
-  given = cli.read<Arguments>("flyrail") catch e { return cli.report(e) }
+  given = cli.read<Arguments>("flyrail", reject_repeats: true) catch e { return cli.report(e) }
   answer = commands.run(given.logbook.path(), given.command) catch e {
     return match e {
       Refusal(refusal) => failures.report_refusal(refusal)
