@@ -180,6 +180,35 @@ test "no new name has any kind of space at either end" with scenarios {
   })
 }
 
+test "a show can't open again under a name alike" with scenarios {
+  with_rail(() => {
+    log(["opening Hamlet", "bricks 1 --pull 2"])
+    expect_refused("opening hamlet", "Hamlet has already opened")
+    expect printed("changes 1")[2].ends_with("pulled 2 bricks")
+    expect_refused("changes 1 --show hamlet", "no opening night is on record for hamlet")
+
+    show = "Caf\u{e9} M\u{fc}ller"
+    expect printed("opening '{show}'") == ["entry 6: {show} opened"]
+    expect_refused("opening 'CAFE\u{301} MU\u{308}LLER'", "{show} has already opened")
+    expect printed("opening 'Cafe Muller'") == ["entry 7: Cafe Muller opened"]
+    expect_refused("opening HAMLET", "Hamlet has already opened")
+  })
+}
+
+test "a piece can't be hung beside one with a name alike, until that's struck" with scenarios {
+  with_rail(() => {
+    files = saved_files()
+    expect_refused("hang 1 Drop 125 --add 5", "set 1: drop is already on the pipe")
+    expect_refused("hang 1 Drop 500 --add 20", "set 1: drop is already on the pipe")
+    expect_refused("strike 1 Drop", "set 1: Drop isn't on the pipe")
+    expect saved_files() == files
+
+    log(["hang 2 DROP 5", "strike 1 drop", "hang 1 Drop 125"])
+    expect printed("status 1")[2..] == ["  Drop (125 lb)"]
+    expect_refused("hang 1 drop 125", "set 1: Drop is already on the pipe")
+  })
+}
+
 test "only installing a set starts a logbook" with scenarios {
   with_rail(() => {
     message = "flyrail: there's no logbook in boko. Installing a set starts one\n"
