@@ -697,6 +697,17 @@ test "commands that overlap wait their turn, and together can't overfill an arbo
   })
 }
 
+test "of commands that overlap with names alike, just one is recorded" with scenarios {
+  (command, weight) = each(("opening", ""), ("hang 2", "5"))
+  with_rail(() => {
+    exit_codes = tasks.map(["lear", "Lear", "LEAR"], name => {
+      run_command("book {command} {name} {weight}").exit_code
+    })
+
+    expect exit_codes.sorted() == [0, 1, 1]
+  })
+}
+
 test "a reader that goes away ends the command quietly" with scenarios {
   with_rail(() => {
     process = start_command("book audit")

@@ -59,14 +59,16 @@ fn open_log(folder: Path) -> Logbook fails Trouble {
 
 // Returns once the entry is on disk.
 pub fn Logbook.record(edit self, entry: Entry) fails Refusal | Trouble {
-  claim (fails Refusal(_)) == not (old @season).allows(entry.event)
+  spec is_acceptable =
+    (old @season).allows(entry.event) and not (old @season).would_repeat_a_name(entry.event)
+  claim (fails Refusal(_)) == not is_acceptable
   claim if succeeds { season.follows(old @season, entry, @season) }
   claim if fails { identical(@season, old @season) }
   claim if succeeds { wal.BlockingLog.append returned _ }
   claim if fails { wal.BlockingLog.append never returned _ }
   claim wal.BlockingLog.append.calls.size <= 1
   claim before wal.BlockingLog.append(_, saved) {
-    (old @season).allows(entry.event) and saved == records.encode_entry(entry)
+    is_acceptable and saved == records.encode_entry(entry)
   }
 
   claim every wal.BlockingLog.append failed e {

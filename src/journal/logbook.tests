@@ -268,3 +268,53 @@ test "a copy that was cut short never passes for the whole season without a word
   found = read("book") catch _ { return }
   expect found == confirmed or Log.line.calls.size > lines_before
 }
+
+// Spellings are alike just if they have the same word.
+table Spelling | text: Name         | word: Int {
+  plain        | "cafe noir"        | 1
+  capitals     | "CAFE Noir"        | 1
+  two_spaces   | "cafe  noir"       | 2
+  accent       | "caf\u{e9} noir"   | 3
+  split_accent | "CAFE\u{301} noir" | 3
+  sharp_s      | "stra\u{df}e"      | 4
+  double_s     | "STRASSE"          | 4
+}
+
+type Naming = hang(FewSets) | strike(FewSets) | opening
+type Namings = List<(Naming, Spelling)> where it.size <= 40
+
+test "a name is refused just while one alike is in use, and the refusal gives that one" (
+  namings: Namings,
+) {
+  var book = open_or_create("book")
+  for set in [1, 2] { book.record(logged(:install(set, limits))) }
+
+  // The shows that have opened, and then the pieces on each pipe.
+  var in_use: List<List<Spelling>> = [[], [], []]
+  for (naming, name) in namings {
+    (place, event): (Int, Event) = match naming {
+      :opening => (0, :opening(name.text))
+      :hang(set) => (set, :change(set, :hang(name.text, 10, 0)))
+      :strike(set) => (set, :change(set, :strike(name.text, 0)))
+    }
+
+    alike = in_use[place].first_where(other => other.word == name.word)?.text
+    expected: Refusal? = match naming {
+      :opening => alike.map(show => Refusal.already_opened(show))
+      :hang(set) => alike.map(piece => Refusal.by_set(set, :already_hung(piece)))
+      :strike(set) => if alike == name.text { none } else { :by_set(set, :not_hung(name.text)) }
+    }
+
+    var refusal: Refusal? = none
+    book.record(logged(event)) catch Refusal(given) { refusal = given }
+    expect refusal == expected
+    if refusal is not none { continue }
+    if naming is :strike(_) {
+      in_use[place].retain(other => other != name)
+    } else {
+      in_use[place].push(name)
+    }
+  }
+
+  expect read("book") == book.season
+}

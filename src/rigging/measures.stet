@@ -1,6 +1,8 @@
 // The numbers and names that the logbook is written in. Each is checked once, where it comes in.
 pub module
 
+import unicode
+
 pub type Pounds = Decimal(1)
 pub type Weight = Pounds where 0 <= it, "can't be negative"
 pub type PositiveWeight = Pounds where 0 < it, "has to be more than 0"
@@ -13,6 +15,10 @@ pub type Name = Text where is_name(it), "has to be one line of text, with no spa
 fn is_name(text: Str) -> Bool {
   not text.is_empty() and text == text.trim() and not text.chars.any(c => c.is_unsafe_to_print())
 }
+
+// Whether two names differ only in capitals, in how an accented letter was typed, or in the spaces
+// that an old name may have at its ends.
+pub fn are_alike(a: Name, b: Name) -> Bool { unicode.name_key(a) == unicode.name_key(b) }
 
 // What a lineset's hardware allows.
 pub data Limits {

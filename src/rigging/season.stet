@@ -3,7 +3,7 @@ pub module
 
 import bytes { Bytes }
 import ./lineset { Change, Lineset, is_whole }
-import ./measures { Limits, Name, SetNumber }
+import ./measures { Limits, Name, SetNumber, are_alike }
 
 pub type Event =
   | install(set: SetNumber, limits: Limits)
@@ -95,6 +95,18 @@ pub spec fn Season.allows(self, event: Event) -> Bool {
     :install(number, _) => not @sets.has(number)
     :change(number, change) => @sets.get(number) is some(set) and set.allows(change)
     :opening(show) => every past in @entries { past.event != :opening(show) }
+  }
+}
+
+// The event would open a show again, or hang a piece on its pipe again, under a name alike.
+pub spec fn Season.would_repeat_a_name(self, event: Event) -> Bool {
+  match event {
+    :opening(show) => any past in @entries {
+      past.event is :opening(opened) and are_alike(opened, show)
+    }
+    :change(number, :hang(piece, _, _)) => @sets.get(number) is some(set)
+      and any hung, _ in set.pieces { are_alike(hung, piece) }
+    else => false
   }
 }
 
