@@ -15,9 +15,8 @@ SPEC.md is silent on these. Each has the answer that the program goes by for now
 - **What about the bare pipe, and double-purchase sets?** Loads and bricks are counted above the bare
   pipe and the bricks that balance it. A pound on the arbor balances a pound on the pipe, so a
   double-purchase set has to be installed with half its bricks' real weight.
-- **Are `Hamlet` and `hamlet` the same name?** No. Names are compared exactly, so even an accent that's
-  typed in two ways makes two names. A show that's opened again under another spelling becomes the
-  latest opening, and `changes` then needs `--show` to look further back.
+- **Is `Lear` alike to a name on record that ends in a no-break space?** Yes, since they look the same.
+  Only a logbook from an earlier version can have such a name.
 - **Can a logbook be used with rail.0 or rail.1 missing?** No, even if the other seems to have the
   whole season, since it could be an older one. Every command calls it damaged. But a lone empty file
   with no tally is no logbook, since that's what a crash in the first `install` leaves.
@@ -38,12 +37,16 @@ SPEC.md is silent on these. Each has the answer that the program goes by for now
 9. A logbook that has fewer entries than its tally is never answered from, or written to.
 10. An entry that a restart could lose is never shown without a warning.
 11. A command that gives an option twice records nothing.
+12. No new entry opens a show again, or hangs a piece on its pipe again, under a name alike.
+13. A logbook that passed its audit under an earlier version still does. So a stricter rule is for
+    new entries only.
 
 ## Other rules
 - Sets are numbered from 1. A set stays on the rail for the season, and a new season is a new folder.
 - No entry is ever edited or removed. A mistake is put right by another entry.
-- A piece's name is unique on its pipe. A new name is one line of text, with no space of any kind at
-  either end.
+- A new name is one line of text, with no space of any kind at either end.
+- If several names on record are alike, a refusal gives the one that was typed, or else the first in
+  byte order.
 - A difference of exactly the tolerance is in weight.
 - A set has one lockout at a time, which has to be released before another is logged. A locked-out set
   can still be changed.

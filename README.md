@@ -38,6 +38,16 @@ set    pipe   rating  bricks  difference        state
   1  200 lb  1000 lb    6/30  50 lb pipe-heavy  OUT OF WEIGHT
 ```
 
+Two names are alike if they differ only in capitals, or in whether an accented letter was typed as one
+character or two. Accents and inner spaces count, so `Cafe` and `Café` aren't alike. Capitals go by
+Unicode's default rules, and not by a language's own: `Straße` and `STRASSE` are alike, but the Turkish
+`Işık` and `IŞIK` aren't.
+
+`opening` is refused if a show with a name alike has opened, and `hang` if a piece with one is on that
+pipe now. The refusal gives the spelling on record, which is the one that `strike` and `--show` take.
+Names are kept and printed as typed. A logbook that already has two names alike still works, and
+passes its audit.
+
 A change is on disk by the time that its `entry N` line is printed. If a crash or exit 4 comes before
 that, look at `status` before you repeat it, since it may have been kept. If `status` shows it with a
 warning, a restart may still lose it, so look again after a restart. The next change that's confirmed
@@ -68,8 +78,10 @@ did after its last entry.
 ## What's proved
 - An arbor's bricks are between none and its capacity. A pipe's load is the sum of its pieces, and is
   within its batten's rating.
-- The rules accept every change that fits. It then moves both the pipe and the arbor, by just what it
-  says, and touches no other set. A refused change moves nothing.
+- The rules accept every change that fits, unless it repeats a name. It then moves both the pipe and
+  the arbor, by just what it says, and touches no other set. A refused change moves nothing.
+- No new entry opens a show again, or hangs a piece on its pipe again, under a name alike. Which names
+  are alike, and the spelling that the refusal gives, are only tested.
 - A change is confirmed only if the log has accepted it, as one record that holds both halves. No
   command appends a second record. A `hang` or a `strike` is recorded with just the set, piece,
   weight and bricks that were read from its command line.
@@ -88,13 +100,13 @@ did after its last entry.
 - An audit passes exactly when each entry kept the rules in its turn, and the rail on record has just
   the sets, pieces, bricks, limits and lockouts that the entries add up to. Otherwise it never exits
   with 0. One that passes hands its report every entry that was read, once and in order, with the rail
-  as that entry left it.
+  as that entry left it. Names alike don't count against it.
 - The list behind `changes` has exactly the set's entries since the right opening, in order, and its
   `then` is what the entries before that opening add up to. It's refused only if there's no such set
   or opening, and always answers if the entries keep the rules.
 - A set can take a piece, by the rule behind `fit`, exactly when it has no lockout, its batten can
   carry the piece, and some count of bricks would leave it in weight. Hanging the piece with the
-  advised bricks is then accepted, if its name is new to that pipe, and leaves the set in weight.
+  advised bricks is then accepted, if no name alike is on that pipe, and leaves the set in weight.
 - `audit`, `status`, `out`, `changes` and `fit` never open the logbook for writing.
 
 The proofs don't rule out a panic, such as from running out of memory.

@@ -356,10 +356,24 @@ test "an audit shows each entry and how it left its set, and changes no file" wi
   })
 }
 
-// This is saved just as the journal's own checkpoint is.
-type ForgedRecord = checkpoint(Season)
+// This is saved just as the journal's own records are.
+type ForgedRecord = entry(Entry) | checkpoint(Season)
 
 ForgedRecord is Bytes
+
+// Runs a scene on a logbook that has just these records, which needn't keep the rules.
+fn with_records(records: [ForgedRecord], entries: Size, scene: fn()) {
+  scenarios.run(main, autostart: false, () => {
+    main_host().run_function(() => {
+      var journal = wal.open_blocking("book", "rail", _ => true)
+      for record in records { journal.append(bytes.encode(record)) }
+      wal.ended(journal)
+    })
+
+    write_file(tally_file, "\{\"entries\":{entries}}")
+    scene()
+  })
+}
 
 // Runs a scene on a logbook that has set 1 with two bricks, and these events after its install.
 fn with_forged_book(events: [Event], scene: fn()) {
@@ -367,16 +381,7 @@ fn with_forged_book(events: [Event], scene: fn()) {
   var history: List<Event> = [:install(1, limits)]
   history.extend(events)
   forgery = forged([(1, Lineset.new(limits).after(:reweight(2)))], history)
-  scenarios.run(main, autostart: false, () => {
-    main_host().run_function(() => {
-      var journal = wal.open_blocking("book", "rail", _ => true)
-      journal.append(bytes.encode(ForgedRecord.checkpoint(forgery)))
-      wal.ended(journal)
-    })
-
-    write_file(tally_file, "\{\"entries\":{history.size}}")
-    scene()
-  })
+  with_records([:checkpoint(forgery)], history.size, scene)
 }
 
 fn expect_failed_audit(reason: Str) {
@@ -410,7 +415,38 @@ test "a name on record that ends in a no-break space can still be used" with sce
       book.record(Entry { at: Clock.now(), event: :change(1, :hang("drop\u{a0}", 50, 0)) })
     })
 
+    expect_refused("opening Lear", "Lear\u{a0} has already opened")
     log(["strike 1 'drop\u{a0}'", "changes 1 --show 'Lear\u{a0}'", "audit"])
+  })
+}
+
+test "a logbook that already has names alike answers as before, and passes its audit"
+    with scenarios {
+  events: List<Event> = [
+    :install(1, Limits { rating: 500, capacity: 10, brick: 25, tolerance: 15 }),
+    :opening("Hamlet"),
+    :change(1, :hang("drop", 50, 2)),
+    :change(1, :hang("Drop", 25, 1)),
+    :opening("hamlet"),
+  ]
+  entries = events.map(event => Entry { at: Moment.epoch(), event })
+  var saved = Season.new()
+  for entry in entries { saved.apply(entry) }
+  records = each(entries.map(entry => ForgedRecord.entry(entry)), [:checkpoint(saved)])
+  with_records(records, entries.size, () => {
+    expect printed("status 1")[2..] == ["  Drop (25 lb)", "  drop (50 lb)"]
+    expect printed("changes 1")[2] == "no changes"
+    expect printed("changes 1 --show Hamlet")[3].ends_with("hung Drop (25 lb), added 1 brick")
+    expect printed("audit").has("replayed 5 entries, and the result matches the rail on record:")
+
+    expect_refused("opening hamlet", "hamlet has already opened")
+    expect_refused("opening HAMLET", "Hamlet has already opened")
+    expect_refused("hang 1 drop 5", "set 1: drop is already on the pipe")
+    expect_refused("hang 1 DROP 5", "set 1: Drop is already on the pipe")
+
+    expect printed("strike 1 Drop")[1].starts_with("set 1: pipe 50 lb")
+    expect_refused("hang 1 Drop 5", "set 1: drop is already on the pipe")
+    log(["strike 1 drop", "hang 1 DROP 5", "audit"])
   })
 }
 

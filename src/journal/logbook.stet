@@ -86,6 +86,7 @@ pub fn Logbook.record(edit self, entry: Entry) fails Refusal | Trouble {
     wal.BlockingLog.append returned _ and entries == (old @season).entries.size + 1
   }
 
+  @season.check_name_is_free(entry.event)
   pending = @season.begin(entry)
   @log.append(records.encode_entry(pending.entry)) catch e {
     pending.cancel()

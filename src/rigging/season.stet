@@ -49,6 +49,37 @@ pub fn Season.set(self, number: SetNumber) -> read Lineset fails Refusal {
   @sets.get(number) else fail Refusal.no_such_set(number)
 }
 
+// Refuses a name that's alike to one in use. This is for new entries only, and isn't part of
+// `begin`, since a logbook may already have two names alike, and still has to replay and audit.
+pub fn Season.check_name_is_free(self, event: Event) fails Refusal {
+  claim fails == @would_repeat_a_name(event)
+
+  match event {
+    :opening(show) => if spelling_among(@shows(), show) is some(opened) {
+      fail Refusal.already_opened(opened)
+    }
+    :change(number, :hang(piece, _, _)) => {
+      set = @sets.get(number) else return
+      if spelling_among(set.pieces.keys(), piece) is some(hung) {
+        fail Refusal.by_set(number, :already_hung(hung))
+      }
+    }
+    else => {}
+  }
+}
+
+fn Season.shows(self) -> List<Name> {
+  @entries.filter_map(entry => if entry.event is :opening(show) { show } else { none })
+}
+
+// If several names are alike, it's the one that was typed, or else the first in a sorted list.
+fn spelling_among(names: [Name], typed: Name) -> Name? {
+  claim if result is some(name) { names.has(name) and are_alike(name, typed) }
+
+  alike = names.filter(name => are_alike(name, typed))
+  if alike.has(typed) { typed } else { alike.min() }
+}
+
 // Checks the entry against the rules, and works out all that it changes.
 pub fn Season.begin(self, entry: Entry) -> Pending fails Refusal {
   outcome: (SetNumber, Lineset)? = match entry.event {
