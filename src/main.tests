@@ -1,5 +1,6 @@
 // These tests run the real main on a simulated machine.
 import bytes { Bytes }
+import sim
 import tasks
 import rigging/forgeries { forged }
 import rigging/lineset { Lineset }
@@ -353,6 +354,45 @@ test "an audit shows each entry and how it left its set, and changes no file" wi
       ] + printed("status")
     expect files.0 is not none
     expect (read_file_bytes("book/rail.0"), read_file_bytes("book/rail.1")) == files
+  })
+}
+
+test "out, status, the audit and fit each list all of 120 sets" with scenarios {
+  scenarios.run(main, autostart: false, () => {
+    var rows: List<Text> = ["set  pipe  rating  bricks  difference         state"]
+    var offers = List<Text>()
+    for set in 1..=120 {
+      log(["install {set} {hardware}", "bricks {set} --add 1"])
+      rows.push("{"{set}".pad_start(3)}  0 lb  500 lb    1/10  25 lb arbor-heavy  OUT OF WEIGHT")
+      offers.push("set {set} can take 50 lb: add 1 brick")
+    }
+
+    expect printed("out") == rows
+    expect printed("status") == rows
+    expect printed("fit 50") == offers
+
+    // Each entry takes two lines.
+    expect printed("audit")[480..]
+      == ["", "replayed 240 entries, and the result matches the rail on record:"] + rows
+  })
+}
+
+test "changes and status each list all of 60 pieces, in order" with scenarios {
+  sim.set_max_delay(0ms)  // So that every entry has the same time.
+  scenarios.run(main, autostart: false, () => {
+    log(["install 1 --rating 1000 --capacity 30 --brick 25 --tolerance 15", "opening Hamlet"])
+    var entries = List<Text>(), pieces = List<Text>()
+    for count in 1..=60 {
+      // The names run backward, since entries are listed by their turn, and pieces by their names.
+      piece = "leko{(61 - count).zero_pad(2)}"
+      log(["hang 1 {piece} 10"])
+      entries.push("entry {count + 2}, 2027-03-01 09:00:00 UTC: set 1: hung {piece} (10 lb)")
+      pieces.push("  {piece} (10 lb)")
+    }
+
+    now = "now: pipe 600 lb, 0 bricks, 600 lb pipe-heavy, OUT OF WEIGHT"
+    expect printed("changes 1")[2..] == entries + [now]
+    expect printed("status 1")[2..] == pieces.reversed()
   })
 }
 
