@@ -104,6 +104,10 @@ did after its last entry.
 - The list behind `changes` has exactly the set's entries since the right opening, in order, and its
   `then` is what the entries before that opening add up to. It's refused only if there's no such set
   or opening, and always answers if the entries keep the rules.
+- On a rail of any size, the report for `out` has a row for every set that's out of weight, and
+  `status` and the audit's closing table have one for every set. `status SET` has a line for every
+  piece, and `changes` has one for every entry in its list, in order. Wording each line, laying out
+  the rows, and getting a report from there to the screen are only tested.
 - A set can take a piece, by the rule behind `fit`, exactly when it has no lockout, its batten can
   carry the piece, and some count of bricks would leave it in weight. Hanging the piece with the
   advised bricks is then accepted, if no name alike is on that pipe, and leaves the set in weight.
@@ -121,8 +125,10 @@ The proofs don't rule out a panic, such as from running out of memory.
 - That with any one file cut, zeroed, changed, missing or out of date, the season is either all there
   or is refused and left as it is. And that a copy that was cut short is refused or warned of, unless
   it has the whole season.
-- Reading the command line, turning the other commands into entries, and printing the reports from
-  the proved answers. That includes which entry a failed audit names.
+- Reading the command line, which includes refusing an option that's given twice, and turning the
+  other commands into entries.
+- The rest of each report, such as `fit`'s list, the audit's list of entries, and which entry a failed
+  audit names. Reports are tried with 120 sets, and with 60 pieces on one set.
 - test/season.py logs a season on some 80 sets through the built program, kills it along the way, and
   compares `status`, `out`, `changes`, `fit` and `audit` with a plain model's answers.
 

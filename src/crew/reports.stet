@@ -15,31 +15,53 @@ internal fn confirmation(season: Season, event: Event) -> Text {
   recorded + "set {number}: {words.state(season.set(number))}\n"
 }
 
-internal fn rail(season: Season) -> Text { table_of(season, season.sets.keys()) }
+internal fn rail(season: Season) -> Text {
+  claim any table_of(_, listed) returned text {
+    text == result and every number, _ in season.sets { listed.has(number) }
+  }
+
+  table_of(season, season.sets.keys())
+}
 
 internal fn out_of_weight(season: Season) -> Text {
+  claim every number, set in season.sets {
+    if balance.must_be_reported(set) {
+      any table_of(_, listed) returned text { text == result and listed.has(number) }
+    }
+  }
+
   numbers = balance.sets_out_of_weight(season)
   if numbers.is_empty() { "no set is out of weight\n" } else { table_of(season, numbers) }
 }
 
 internal fn one_set(season: Season, number: SetNumber) -> Text {
+  claim if succeeds {
+    pieces = season.sets[number].pieces
+    result.ends_with(pieces.keys().sorted().map(piece => piece_line(piece, pieces[piece])).join(""))
+  }
+
   set = season.set(number)
   var report = "set {number}: {words.state(set)}\n{words.limits(set.limits)}\n"
   if set.lockout is some(lockout) { report += "lockout for {words.lockout(lockout)}\n" }
-  for piece in set.pieces.keys().sorted() {
-    report += "  {piece} ({words.pounds(set.pieces[piece])})\n"
-  }
-
-  report
+  report + set.pieces.keys().sorted().map(piece => piece_line(piece, set.pieces[piece])).join("")
 }
 
 internal fn changes(season: Season, number: SetNumber, show: Name?) -> Text {
+  claim if succeeds {
+    any history.since_opening(_, asked_set, asked_show) returned since {
+      lines = since.positions.map(position => entry_line(position, season.entries[position]))
+      (asked_set, asked_show) == (number, show)
+        and (lines.is_empty()
+          or result.ends_with("{lines.join("")}now: {words.state(season.sets[number])}\n"))
+    }
+  }
+
   since = history.since_opening(season, number, show)
   then = if since.was is some(set) { words.state(set) } else { "not installed" }
   var report =
     "set {number} since {since.show} opened, {words.time(season.entries[since.opened].at)}\n"
   report += "then: {then}\n"
-  for position in since.positions { report += entry_line(position, season.entries[position]) }
+  report += since.positions.map(position => entry_line(position, season.entries[position])).join("")
   if since.positions.is_empty() { report += "no changes\n" }
   report + "now: {words.state(season.set(number))}\n"
 }
@@ -55,6 +77,8 @@ internal fn fit(season: Season, weight: PositiveWeight) -> Text {
 }
 
 internal fn audit(season: Season) -> Text {
+  claim if succeeds { result.ends_with(rail(season)) }
+
   var report = ""
   history.audit(season, so_far => {
     position = so_far.entries.size - 1
@@ -67,25 +91,34 @@ internal fn audit(season: Season) -> Text {
   report + "\nreplayed {entries}, and the result matches the rail on record:\n{rail(season)}"
 }
 
+fn piece_line(piece: Name, weight: PositiveWeight) -> Text {
+  "  {piece} ({words.pounds(weight)})\n"
+}
+
 fn entry_line(position: Size, entry: Entry) -> Text {
   "entry {position + 1}, {words.time(entry.at)}: {words.event(entry.event)}\n"
 }
 
 fn table_of(season: Season, numbers: [SetNumber]) -> Text {
-  var rows: List<List<Text>> = [["set", "pipe", "rating", "bricks", "difference", "state"]]
-  for number in numbers.sorted() {
-    set = season.sets[number]
-    rows.push([
-      "{number}",
-      words.pounds(set.load),
-      words.pounds(set.limits.rating),
-      "{set.bricks}/{set.limits.capacity}",
-      words.difference(set),
-      words.verdict(set) + lockout_note(set),
-    ])
+  claim any unicode.format_table(rows, _) returned text {
+    text == result
+      and rows[1..] == numbers.sorted().map(number => row_of(number, season.sets[number]))
   }
 
+  var rows: List<List<Text>> = [["set", "pipe", "rating", "bricks", "difference", "state"]]
+  for number in numbers.sorted() { rows.push(row_of(number, season.sets[number])) }
   unicode.format_table(rows, [:right, :right, :right, :right])
+}
+
+fn row_of(number: SetNumber, set: Lineset) -> List<Text> {
+  [
+    "{number}",
+    words.pounds(set.load),
+    words.pounds(set.limits.rating),
+    "{set.bricks}/{set.limits.capacity}",
+    words.difference(set),
+    words.verdict(set) + lockout_note(set),
+  ]
 }
 
 // This is shown even if the set is in weight, so that a forgotten lockout gets noticed.
