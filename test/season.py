@@ -10,6 +10,7 @@ import random
 import subprocess
 import sys
 import time
+import unicodedata
 
 SETS = 80
 STEPS = int(sys.argv[1]) if len(sys.argv) > 1 else 3000
@@ -18,7 +19,7 @@ rng = random.Random(1)
 
 
 def run(*words):
-    return subprocess.run(COMMAND + [str(word) for word in words], capture_output=True, text=True)
+    return subprocess.run(COMMAND + [str(word) for word in words], capture_output=True, encoding="utf-8")
 
 
 def printed(*words):
@@ -74,6 +75,11 @@ def is_shown(number, lineset):
     return (heading, limits, rest) == (f"set {number}: {state(lineset)}", expected_limits, expected)
 
 
+def name_key(name):
+    """Names are alike if this is the same for both."""
+    return unicodedata.normalize("NFD", unicodedata.normalize("NFD", name).casefold())
+
+
 def random_limits():
     """Returns a set's limits, and the options that give them."""
     limits = {
@@ -90,7 +96,7 @@ def random_change(number, before):
     """Returns a command, and the set as it would leave it, or None if it has to be refused."""
     after = copy.deepcopy(before)
     kind = rng.choice(["hang", "hang", "strike", "strike", "bricks", "lockout", "release", "rerate"])
-    piece = rng.choice(["border", "drop", "leko", "wall"])
+    piece = rng.choice(["border", "drop", "Drop", "leko", "wall", "cafe", "caf\u00e9", "CAFE\u0301"])
     if kind == "lockout":
         heavy, up_to = after["lockout"] = (rng.choice(["pipe", "arbor"]), rng.randint(1, 1500))
         words = [kind, number, "Hamlet", "--heavy", heavy, "--up-to", pounds(up_to)]
@@ -106,7 +112,7 @@ def random_change(number, before):
     if kind == "hang":
         weight = after["pieces"][piece] = rng.randint(1, 3000)
         words, added = [kind, number, piece, pounds(weight)], round(weight / before["brick"])
-        is_allowed = piece not in before["pieces"]
+        is_allowed = name_key(piece) not in map(name_key, before["pieces"])
     elif kind == "strike":
         words, added = [kind, number, piece], -round(after["pieces"].pop(piece, 0) / before["brick"])
         is_allowed = piece in before["pieces"]
