@@ -1,28 +1,8 @@
 # Notes
 
 ## Open questions
-SPEC.md is silent on these. Each has the answer that the program goes by for now.
-
-- **What does a lockout cover?** It names the heavy side and a weight, and covers any difference on
-  that side up to that weight. It never covers the other side. It stays on record until it's
-  released, even if the set comes back into weight.
-- **Is a change that leaves a set out of weight refused?** No. The logbook says what's on the rail,
-  so the change is recorded and the set is reported.
-- **Which night is opening night, in a season of several shows?** The crew logs each show's opening.
-  The latest one counts, unless the chief names a show.
-- **When can the rail take a new piece?** When one set can carry all of it within its batten's rating,
-  and some count of bricks that fits its arbor leaves it in weight. A locked-out set isn't offered.
-- **What about the bare pipe, and double-purchase sets?** Loads and bricks are counted above the bare
-  pipe and the bricks that balance it. A pound on the arbor balances a pound on the pipe, so a
-  double-purchase set has to be installed with half its bricks' real weight.
-- **Is `Lear` alike to a name on record that ends in a no-break space?** Yes, since they look the same.
-  Only a logbook from an earlier version can have such a name.
-- **Can a logbook be used with rail.0 or rail.1 missing?** No, even if the other seems to have the
-  whole season, since it could be an older one. Every command calls it damaged. But a lone empty file
-  with no tally is no logbook, since that's what a crash in the first `install` leaves.
-- **Can one be used with no rail.tally?** Yes, with a warning, and its audit can pass. A logbook from
-  an earlier version has none. But a copy that was cut short may have none too, and only the warning
-  shows that. Refusing would catch those copies, and shut out the earlier logbooks.
+- **Is `Lear` alike to a name on record that ends in a no-break space?** For now it is, since they look
+  the same. Only a logbook from an earlier version can have such a name.
 
 ## Rules that must always hold
 1. A change to a pipe and its arbor is in the logbook whole or not at all, whenever a crash comes.
@@ -47,15 +27,30 @@ SPEC.md is silent on these. Each has the answer that the program goes by for now
 - A new name is one line of text, with no space of any kind at either end.
 - If several names on record are alike, a refusal gives the one that was typed, or else the first in
   byte order.
+- Loads and bricks are counted above the bare pipe and the bricks that balance it. A pound on the arbor
+  balances a pound on the pipe, so a double-purchase set has to be installed with half its bricks'
+  real weight.
 - A difference of exactly the tolerance is in weight.
+- A change that leaves a set out of weight isn't refused. It's recorded, and the set is reported.
+- A lockout names the heavy side and a weight, and covers any difference on that side up to that
+  weight. It never covers the other side. It stays on record until it's released, even if the set
+  comes back into weight.
 - A set has one lockout at a time, which has to be released before another is logged. A locked-out set
   can still be changed.
 - `rerate` is refused if the set carries more than its new limits allow.
 - A show opens once. A revival needs a name of its own.
+- Opening night is the latest opening on record, unless the chief names a show.
 - `changes` is refused until an opening night is on record. It goes by the order of the entries, and
   not by their times, which are the machine's clock in UTC. It exits with 3 if an entry before the
   opening breaks the rules, as only happens in a logbook that fails its audit.
+- The rail can take a new piece when one set can carry all of it within its batten's rating, and some
+  count of bricks that fits its arbor leaves it in weight. A locked-out set isn't offered.
 - `fit` advises the count of bricks that's nearest to even, and the smaller count in a tie.
+- A logbook that lacks rail.0 or rail.1 is refused as damaged, even if the other seems to have the
+  whole season. But a lone empty file with no tally is no logbook, since that's what a crash in the
+  first `install` leaves.
+- A logbook with no rail.tally, as from an earlier version, is used with a warning, and its audit can
+  pass.
 - If an entry is saved and its tally can't be, the change is confirmed, with a warning.
 - A change waits some 20 s for another that's being written, and then gives up. A question doesn't
   wait, so it may show a whole change that's still being saved, with a warning.
