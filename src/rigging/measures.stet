@@ -18,7 +18,7 @@ fn is_name(text: Str) -> Bool {
 
 // Whether two names differ only in capitals, in how an accented letter was typed, or in the spaces
 // that an old name may have at its ends.
-pub fn are_alike(a: Name, b: Name) -> Bool { unicode.name_key(a) == unicode.name_key(b) }
+pub spec fn are_alike(a: Name, b: Name) -> Bool { unicode.name_key(a) == unicode.name_key(b) }
 
 // What a lineset's hardware allows.
 pub data Limits {

@@ -2,6 +2,7 @@
 pub module
 
 import bytes { Bytes }
+import unicode
 import ./lineset { Change, Lineset, is_whole }
 import ./measures { Limits, Name, SetNumber, are_alike }
 
@@ -76,7 +77,8 @@ fn Season.shows(self) -> List<Name> {
 fn spelling_among(names: [Name], typed: Name) -> Name? {
   claim if result is some(name) { names.has(name) and are_alike(name, typed) }
 
-  alike = names.filter(name => are_alike(name, typed))
+  key = unicode.name_key(typed)
+  alike = names.filter(name => unicode.name_key(name) == key)
   if alike.has(typed) { typed } else { alike.min() }
 }
 
