@@ -1,8 +1,8 @@
 # Notes
 
 ## Open questions
-- **Is `Lear` alike to a name on record that ends in a no-break space?** For now it is, since they look
-  the same. Only a logbook from an earlier version can have such a name.
+- **Should a plan that's logged twice be refused?** For now it's recorded again if the rules allow its
+  steps again, as a repeated `bricks` is. So after a crash or exit 4, look before you repeat one.
 
 ## Rules that must always hold
 1. A change to a pipe and its arbor is in the logbook whole or not at all, whenever a crash comes.
@@ -20,11 +20,17 @@
 12. No new entry opens a show again, or hangs a piece on its pipe again, under a name alike.
 13. A logbook that passed its audit under an earlier version still does. So a stricter rule is for
     new entries only.
+14. A plan or a move is in the logbook whole or not at all, whenever a crash comes, and no question
+    ever sees part of one. No other command's entry comes between its entries.
+15. A recorded plan leaves the same rail and entries as its steps would, given one by one.
+16. `plan --try` changes no file, and foretells exactly what the plan would do to that rail.
 
 ## Other rules
 - Sets are numbered from 1. A set stays on the rail for the season, and a new season is a new folder.
 - No entry is ever edited or removed. A mistake is put right by another entry.
 - A new name is one line of text, with no space of any kind at either end.
+- `Lear` is alike to a name on record that ends in a no-break space, since they look the same. Only a
+  logbook from an earlier version can have such a name, and `move` keeps it as it is.
 - If several names on record are alike, a refusal gives the one that was typed, or else the first in
   byte order.
 - Loads and bricks are counted above the bare pipe and the bricks that balance it. A pound on the arbor
@@ -46,6 +52,14 @@
 - The rail can take a new piece when one set can carry all of it within its batten's rating, and some
   count of bricks that fits its arbor leaves it in weight. A locked-out set isn't offered.
 - `fit` advises the count of bricks that's nearest to even, and the smaller count in a tie.
+- A move is judged as its `strike` and then its `hang`, and a refusal gives the first reason. As a
+  command it has no file, so its refusal gives no line.
+- All the entries of a plan or a move have the same time.
+- In a plan, a quote or a `#` inside an unquoted word is an ordinary character, and a comment can't
+  follow a step. Quoting an option doesn't make it a name, but putting it after `--` does.
+- A plan's file is checked before the logbook is read, so a bad file exits with 2 even if there's no
+  logbook. With no logbook, a plan that doesn't begin with `install` exits with 3, also with `--try`.
+- A refused plan starts no logbook, and makes no folder.
 - A logbook that lacks rail.0 or rail.1 is refused as damaged, even if the other seems to have the
   whole season. But a lone empty file with no tally is no logbook, since that's what a crash in the
   first `install` leaves.
