@@ -452,7 +452,7 @@ test "a name on record that ends in a no-break space can still be used" with sce
   with_forged_book(events, () => {
     main_host().run_function(() => {
       var book = logbook.open("book")
-      book.record(Entry { at: Clock.now(), event: :change(1, :hang("drop\u{a0}", 50, 0)) })
+      book.record([:log(:change(1, :hang("drop\u{a0}", 50, 0)))], Clock.now())
     })
 
     expect_refused("opening Lear", "Lear\u{a0} has already opened")

@@ -3,9 +3,10 @@ pub module
 
 import error
 import journal/logbook { Trouble }
+import rigging/changeover { RefusedStep }
 import rigging/history { Discrepancy }
 import rigging/lineset { Lockout }
-import rigging/season { Entry, Event, Refusal }
+import rigging/season { Event, Refusal }
 import ./arguments { Bricks, Command }
 import ./reports
 
@@ -22,12 +23,12 @@ pub fn run(folder: Path, command: Command) -> Text fails Refusal | Trouble | Dis
   }
 
   // Neither half of a pair is dropped or altered on its way from the command to the logbook.
-  claim before logbook.Logbook.record(_, entry) {
+  claim before logbook.Logbook.record(_, steps, _) {
     match command {
       :hang(set, piece, weight, Bricks { add, pull }) =>
-        entry.event == :change(set, :hang(piece, weight, (add else 0) - (pull else 0)))
+        steps == [:log(:change(set, :hang(piece, weight, (add else 0) - (pull else 0))))]
       :strike(set, piece, Bricks { add, pull }) =>
-        entry.event == :change(set, :strike(piece, (add else 0) - (pull else 0)))
+        steps == [:log(:change(set, :strike(piece, (add else 0) - (pull else 0))))]
       else => true
     }
   }
@@ -74,6 +75,6 @@ fn record(folder: Path, event: Event) -> Text {
     logbook.open(folder)
   }
 
-  book.record(Entry { at: Clock.now(), event })
+  book.record([:log(event)], Clock.now()) catch RefusedStep(refused) { fail refused.refusal }
   reports.confirmation(book.season, event)
 }

@@ -4,7 +4,8 @@ pub module
 import backoff
 import error
 import io
-import rigging/season { Entry, Refusal, Season }
+import rigging/changeover { RefusedStep, Step }
+import rigging/season { Season }
 import server/wal
 import ./records
 import ./tally
@@ -57,46 +58,48 @@ fn open_log(folder: Path) -> Logbook fails Trouble {
   })
 }
 
-// Returns once the entry is on disk.
-pub fn Logbook.record(edit self, entry: Entry) fails Refusal | Trouble {
-  spec is_acceptable =
-    (old @season).allows(entry.event) and not (old @season).would_repeat_a_name(entry.event)
-  claim (fails Refusal(_)) == not is_acceptable
-  claim if succeeds { season.follows(old @season, entry, @season) }
+// Returns once all of the steps' entries are on disk, as one record.
+pub fn Logbook.record(edit self, steps: [Step], at: Moment) fails RefusedStep | Trouble {
+  claim if fails RefusedStep(refused) { changeover.stops_at(old @season, steps, at, refused.index) }
+  claim if not (fails RefusedStep(_)) { wal.BlockingLog.append called }
+  claim if succeeds { changeover.leads_to(old @season, steps, at, @season) }
   claim if fails { identical(@season, old @season) }
   claim if succeeds { wal.BlockingLog.append returned _ }
   claim if fails { wal.BlockingLog.append never returned _ }
   claim wal.BlockingLog.append.calls.size <= 1
   claim before wal.BlockingLog.append(_, saved) {
-    is_acceptable and saved == records.encode_entry(entry)
+    any changeover.outcome returned now {
+      changeover.leads_to(old @season, steps, at, now)
+        and saved == records.encode_entries(now.entries[(old @season).entries.size..])
+    }
   }
 
   claim every wal.BlockingLog.append failed e {
     if e.had_no_effect() { fails Trouble.not_saved(_) } else { fails Trouble.maybe_saved(_) }
   }
 
-  // A checkpoint replaces every record before it, so it has to hold the entry that was just saved.
+  // A checkpoint replaces every record before it, so it has to hold what was just saved.
   claim before records.encode_checkpoint(saved) {
-    wal.BlockingLog.append returned _ and season.follows(old @season, entry, saved)
+    wal.BlockingLog.append returned _ and changeover.leads_to(old @season, steps, at, saved)
   }
 
   // A tally that ran ahead of the log would make a sound logbook look damaged.
   claim if succeeds { tally.save called }
   claim before tally.save(_, entries) {
-    wal.BlockingLog.append returned _ and entries == (old @season).entries.size + 1
+    wal.BlockingLog.append returned _
+      and any changeover.outcome returned now { entries == now.entries.size }
   }
 
-  @season.check_name_is_free(entry.event)
-  pending = @season.begin(entry)
-  @log.append(records.encode_entry(pending.entry)) catch e {
+  pending = changeover.begin(@season, steps, at)
+  @log.append(records.encode_entries(pending.entries())) catch e {
     pending.cancel()
     fail if e.had_no_effect() { Trouble.not_saved(e) } else { Trouble.maybe_saved(e) }
   }
 
-  @season.commit(take pending)
+  pending.commit(edit @season)
   tally.save(@folder, @season.entries.size)
 
-  // This comes after the commit, or the checkpoint would leave the entry out.
+  // This comes after the commit, or the checkpoint would leave the entries out.
   @log.checkpoint_if_due(put => put(records.encode_checkpoint(@season)))
 }
 

@@ -2,7 +2,7 @@ import sim
 import system { FakeDisk }
 import rigging/lineset { Lockout }
 import rigging/measures { Limits, Name }
-import rigging/season { Event }
+import rigging/season { Entry, Event, Refusal }
 
 with Fs, Disk, FileInfo, FileControl = FakeDisk.new()
 
@@ -10,17 +10,44 @@ const limits = Limits { rating: 500, capacity: 10, brick: 25, tolerance: 15 }
 
 fn logged(event: Event) -> Entry { Entry { at: Clock.now(), event } }
 
+fn Logbook.record_one(edit self, entry: Entry) fails Refusal | Trouble {
+  @record([:log(entry.event)], entry.at) catch RefusedStep(refused) { fail refused.refusal }
+}
+
 test "a restart gives the season that was confirmed" {
   var book = open_or_create("book")
-  book.record(logged(:install(1, limits)))
-  book.record(logged(:change(1, :hang("drop", 100, 4))))
-  expect book.record(logged(:change(1, :hang("wall", 100, 7)))) fails Refusal.by_set(1, _)
+  book.record_one(logged(:install(1, limits)))
+  book.record_one(logged(:change(1, :hang("drop", 100, 4))))
+  expect book.record_one(logged(:change(1, :hang("wall", 100, 7)))) fails Refusal.by_set(1, _)
   expect book.season.entries.size == 2
 
   wal.ended(book.log)
   Disk.restart(0)
   expect read("book") == book.season
   expect open("book").season == book.season
+}
+
+test "several steps are one record, and none is kept if one is refused" {
+  var book = open_or_create("book")
+  steps: List<Step> = [:log(:install(1, limits)), :log(:change(1, :hang("drop", 100, 4)))]
+  expect book.record(steps + steps, Clock.now()) fails RefusedStep { index: 2, .. }
+  expect read("book") fails Trouble.no_logbook
+  book.record(steps, Clock.now())
+
+  wal.ended(book.log)
+  Disk.restart(0)
+  expect book.season.entries.size == 2 and read("book") == book.season
+  expect count_records() == 1 and tally.load("book") == 2
+}
+
+fn count_records() -> Int {
+  var count = 0
+  wal.read("book", log_name, _ => {
+    count += 1
+    true
+  })
+
+  count
 }
 
 test "a folder with no logbook is left as it was" {
@@ -31,8 +58,8 @@ test "a folder with no logbook is left as it was" {
 
 test "a record that breaks the rules is damage, and isn't skipped" {
   var book = open_or_create("book")
-  book.record(logged(:install(1, limits)))
-  book.log.append(records.encode_entry(logged(:change(1, :reweight(-1)))))
+  book.record_one(logged(:install(1, limits)))
+  book.log.append(records.encode_entries([logged(:change(1, :reweight(-1)))]))
   expect read("book") fails Trouble.unreadable(error.Error { cause: :damaged, .. })
 }
 
@@ -41,10 +68,10 @@ test "checkpoints keep the linesets and the whole history, across restarts" {
   for round in 0..6 {
     var book = open_or_create("book")
     expect book.season == expected
-    book.record(logged(:install(round + 1, limits)))
+    book.record_one(logged(:install(round + 1, limits)))
     for _ in 0..100 {
-      book.record(logged(:change(1, :hang("drop", 100, 4))))
-      book.record(logged(:change(1, :strike("drop", -4))))
+      book.record_one(logged(:change(1, :hang("drop", 100, 4))))
+      book.record_one(logged(:change(1, :strike("drop", -4))))
     }
 
     expected = book.season
@@ -53,19 +80,12 @@ test "checkpoints keep the linesets and the whole history, across restarts" {
   }
 
   expect expected.entries.size == 1206 and read("book") == expected
-
-  var record_count = 0
-  wal.read("book", log_name, _ => {
-    record_count += 1
-    true
-  })
-
-  expect record_count < 800
+  expect count_records() < 800
 }
 
 test "a checkpoint that follows other records is damage" {
   var book = open_or_create("book")
-  book.record(logged(:install(1, limits)))
+  book.record_one(logged(:install(1, limits)))
   book.log.append(records.encode_checkpoint(Season.new()))
   expect read("book") fails Trouble.unreadable(error.Error { cause: :damaged, .. })
 }
@@ -90,7 +110,7 @@ type Act =
 
 type Passing = Int where 0 <= it <= 12
 type Fault = no_fault | disk_fails_after(Passing) | power_fails_after(Passing)
-type Steps = List<(FewSets, Act, Fault)> where it.size <= 40
+type Turns = List<(FewSets, Act, Fault)> where it.size <= 40
 
 fn event_for(set: FewSets, act: Act) -> Event {
   match act {
@@ -112,7 +132,7 @@ fn record_and_exit(entry: Entry) -> Outcome {
   var book = open_or_create("book") catch _ { return :denied }
   book.log.set_checkpoint_size(1)
   outcome: Outcome = {
-    book.record(entry)
+    book.record_one(entry)
     :confirmed
   } catch e {
     match e {
@@ -126,14 +146,14 @@ fn record_and_exit(entry: Entry) -> Outcome {
 }
 
 test "through any run of entries, checkpoints and faults, just what was confirmed is kept" (
-  steps: Steps,
+  turns: Turns,
 ) {
   var expected = Season.new()
   first = logged(:install(1, limits))
   expected.apply(first)
   expect record_and_exit(first) == :confirmed
 
-  for (set, act, fault) in steps {
+  for (set, act, fault) in turns {
     entry = logged(event_for(set, act))
     var with_entry = copy expected
     with_entry.apply(entry) catch _ {}
@@ -194,7 +214,7 @@ fn log_season(acts: Acts, checkpointed: Size) -> (Season, List<Map<Text, List<u8
   for position, (set, act) in first + acts {
     var book = open_or_create("book")
     if position < checkpointed { book.log.set_checkpoint_size(1) }
-    book.record(logged(event_for(set, act))) catch Refusal(_) {}
+    book.record_one(logged(event_for(set, act))) catch Refusal(_) {}
     confirmed = book.season
     wal.ended(book.log)
     versions.push(Fs.files)
@@ -287,7 +307,7 @@ test "a name is refused just while one alike is in use, and the refusal gives th
   namings: Namings,
 ) {
   var book = open_or_create("book")
-  for set in [1, 2] { book.record(logged(:install(set, limits))) }
+  for set in [1, 2] { book.record_one(logged(:install(set, limits))) }
 
   // The shows that have opened, and then the pieces on each pipe.
   var in_use: List<List<Spelling>> = [[], [], []]
@@ -306,7 +326,7 @@ test "a name is refused just while one alike is in use, and the refusal gives th
     }
 
     var refusal: Refusal? = none
-    book.record(logged(event)) catch Refusal(given) { refusal = given }
+    book.record_one(logged(event)) catch Refusal(given) { refusal = given }
     expect refusal == expected
     if refusal is not none { continue }
     if naming is :strike(_) {

@@ -36,14 +36,6 @@ pub type Refusal =
   | already_opened(Name)
   | no_opening(Name?)
 
-// An entry that the rules have accepted, and that the season doesn't show yet. Whoever holds one
-// has to commit it or cancel it, on every path.
-pub unique type Pending {
-  pub readonly entry: Entry,
-  pub readonly position: Size,
-  outcome: (SetNumber, Lineset)?,
-} must finish
-
 pub fn Season.new() -> Season { Season {} }
 
 pub fn Season.set(self, number: SetNumber) -> read Lineset fails Refusal {
@@ -51,7 +43,7 @@ pub fn Season.set(self, number: SetNumber) -> read Lineset fails Refusal {
 }
 
 // Refuses a name that's alike to one in use. This is for new entries only, and isn't part of
-// `begin`, since a logbook may already have two names alike, and still has to replay and audit.
+// `apply`, since a logbook may already have two names alike, and still has to replay and audit.
 pub fn Season.check_name_is_free(self, event: Event) fails Refusal {
   claim fails == @would_repeat_a_name(event)
 
@@ -82,45 +74,28 @@ fn spelling_among(names: [Name], typed: Name) -> Name? {
   if alike.has(typed) { typed } else { alike.min() }
 }
 
-// Checks the entry against the rules, and works out all that it changes.
-pub fn Season.begin(self, entry: Entry) -> Pending fails Refusal {
-  outcome: (SetNumber, Lineset)? = match entry.event {
-    :install(number, limits) => {
-      if @sets.has(number) { fail Refusal.already_installed(number) }
-      (number, Lineset.new(limits))
-    }
-    :change(number, change) => {
-      set = @set(number)
-      (number, set.after(change) catch reason { fail Refusal.by_set(number, reason) })
-    }
-    :opening(show) => {
-      // A second opening would hide all that had changed since the first.
-      if @entries.any(past => past.event == :opening(show)) { fail Refusal.already_opened(show) }
-      none
-    }
-  }
-
-  Pending { entry, position: @entries.size, outcome }
-}
-
-// This can't fail, so an entry that has reached the journal always reaches the season too.
-pub fn Season.commit(edit self, take pending: Pending) {
-  // Otherwise it was worked out from an older state, and would undo what has been committed since.
-  proved require pending.position == @entries.size
-
-  Pending { entry, position: _, outcome } = take pending
-  if take outcome is some((number, set)) { @sets[number] = set }
-  @entries.push(entry)
-}
-
-pub fn Pending.cancel(take self) { Pending { entry: _, position: _, outcome: _ } = take self }
-
-// Applies an entry that needn't be saved first, such as one that's read back from the journal.
+// Checks the entry against the rules, and makes all of its change or none.
 pub fn Season.apply(edit self, entry: Entry) fails Refusal {
   claim succeeds == (old self).allows(entry.event)
   claim if succeeds { follows(old self, entry, self) } else { identical(self, old self) }
 
-  @commit(@begin(entry))
+  match entry.event {
+    :install(number, limits) => {
+      if @sets.has(number) { fail Refusal.already_installed(number) }
+      @sets[number] = Lineset.new(limits)
+    }
+    :change(number, change) => {
+      set = @set(number)
+      @sets[number] = set.after(change) catch reason { fail Refusal.by_set(number, reason) }
+    }
+
+    // A second opening would hide all that had changed since the first.
+    :opening(show) => if @entries.any(past => past.event == :opening(show)) {
+      fail Refusal.already_opened(show)
+    }
+  }
+
+  @entries.push(entry)
 }
 
 pub spec fn Season.allows(self, event: Event) -> Bool {

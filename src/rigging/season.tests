@@ -8,22 +8,6 @@ fn with_one_set() -> Season {
   season
 }
 
-test "a pending change shows only once it's committed" {
-  before = with_one_set()
-  var season = copy before
-  pending = season.begin(logged(:change(1, :hang("drop", 100, 4))))
-  is_unchanged = season == before
-  season.commit(take pending)
-  expect is_unchanged
-  expect (season.set(1).load, season.set(1).bricks, season.entries.size) == (100, 4, 2)
-}
-
-test "a canceled change leaves nothing behind" {
-  season = with_one_set()
-  season.begin(logged(:change(1, :hang("drop", 100, 4)))).cancel()
-  expect season == with_one_set()
-}
-
 test "a refused entry leaves nothing behind" {
   var season = with_one_set()
   expect season.apply(logged(:install(1, limits))) fails :already_installed(1)

@@ -1,0 +1,84 @@
+// Steps that join the season together or not at all. Most commands are a changeover of one step.
+pub module
+
+import ./season { Entry, Event, Refusal, Season }
+
+pub type Step = log(Event)
+
+// The first step that the rules refuse, by its index.
+pub data RefusedStep { index: Size, refusal: Refusal }
+
+// The season as the steps would leave it.
+pub fn outcome(season: Season, steps: [Step], at: Moment) -> Season fails RefusedStep {
+  claim if succeeds { leads_to(season, steps, at, result) }
+  claim if fails RefusedStep(refused) { stops_at(season, steps, at, refused.index) }
+
+  var draft = copy season
+  for index, step in steps {
+    take_step(edit draft, step, at) catch refusal { fail RefusedStep { index, refusal } }
+  }
+
+  draft
+}
+
+fn take_step(edit draft: Season, step: Step, at: Moment) fails Refusal {
+  match step {
+    :log(event) => add(edit draft, Entry { at, event })
+  }
+}
+
+fn add(edit draft: Season, entry: Entry) fails Refusal {
+  draft.check_name_is_free(entry.event)
+  draft.apply(entry)
+}
+
+// Steps that the rules have accepted, and that the season doesn't show yet. Whoever holds one has
+// to commit it or cancel it, on every path.
+pub unique type Pending { pub readonly position: Size, pub readonly outcome: Season } must finish
+
+pub fn begin(season: Season, steps: [Step], at: Moment) -> Pending fails RefusedStep {
+  Pending { position: season.entries.size, outcome: outcome(season, steps, at) }
+}
+
+// The entries that the steps make.
+pub fn Pending.entries(self) -> [Entry] { @outcome.entries[@position..] }
+
+// This can't fail, so entries that have reached the journal always reach the season too.
+pub fn Pending.commit(take self, edit season: Season) {
+  // Otherwise it was worked out from an older state, and would undo what has been committed since.
+  proved require @position == season.entries.size
+
+  Pending { position: _, outcome: committed } = take self
+  season = committed
+}
+
+pub fn Pending.cancel(take self) { Pending { position: _, outcome: _ } = take self }
+
+// Given one by one, each step is accepted in its turn, and together they turn `was` into `now`.
+pub spec fn leads_to(was: Season, steps: [Step], at: Moment, now: Season) -> Bool {
+  last = steps.last() else return identical(now, was)
+  any before: Season {
+    leads_to(was, steps[..steps.size - 1], at, before)
+      and accepts(before, last)
+      and is_taken(before, last, at, now)
+  }
+}
+
+// The steps before this one are accepted, and it isn't.
+pub spec fn stops_at(was: Season, steps: [Step], at: Moment, index: Int) -> Bool {
+  0 <= index < steps.size and any before: Season {
+    leads_to(was, steps[..index], at, before) and not accepts(before, steps[index])
+  }
+}
+
+spec fn accepts(season: Season, step: Step) -> Bool {
+  match step {
+    :log(event) => season.allows(event) and not season.would_repeat_a_name(event)
+  }
+}
+
+spec fn is_taken(was: Season, step: Step, at: Moment, now: Season) -> Bool {
+  match step {
+    :log(event) => season.follows(was, Entry { at, event }, now)
+  }
+}

@@ -1,0 +1,37 @@
+import ./measures { Limits }
+
+const limits = Limits { rating: 500, capacity: 10, brick: 25, tolerance: 15 }
+const at = Moment.epoch()
+const hang_drop = Step.log(:change(1, :hang("drop", 100, 4)))
+
+fn with_one_set() -> Season { outcome(Season.new(), [:log(:install(1, limits))], at) }
+
+test "a pending change shows only once it's committed" {
+  before = with_one_set()
+  var season = copy before
+  pending = begin(season, [hang_drop], at)
+  is_unchanged = season == before
+  pending.commit(edit season)
+  expect is_unchanged
+  expect (season.set(1).load, season.set(1).bricks, season.entries.size) == (100, 4, 2)
+}
+
+test "a canceled change leaves nothing behind" {
+  season = with_one_set()
+  begin(season, [hang_drop], at).cancel()
+  expect season == with_one_set()
+}
+
+test "each step is judged on the rail as the steps before it leave it" {
+  pull = Step.log(:change(1, :reweight(-3)))
+  expect outcome(with_one_set(), [hang_drop, pull], at).set(1).bricks == 1
+  expect outcome(with_one_set(), [pull, hang_drop], at) fails RefusedStep {
+    index: 0,
+    refusal: :by_set(1, :too_few_bricks(0)),
+  }
+
+  expect outcome(with_one_set(), [hang_drop, pull, pull, hang_drop], at) fails RefusedStep {
+    index: 2,
+    refusal: :by_set(1, :too_few_bricks(1)),
+  }
+}
