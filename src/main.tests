@@ -105,6 +105,9 @@ test "a value that's out of range is a wrong command line" with scenarios {
       "hang 1 '' 5",
       "hang 0 wall 5",
       "hang 1 wall 5 --add 1 --pull 1",
+      "move 1 drop 1",
+      "move 1 drop 0",
+      "move 1 drop 2 --pull -1",
       "bricks 1",
       "bricks 1 --add -1",
       "bricks 1 --add 1 --pull 2",
@@ -142,6 +145,7 @@ test "no command takes an option twice, even with the same value" with scenarios
     ("strike 1 drop", "--pull 2"),
     ("bricks 1", "--add 2"),
     ("bricks 1", "--pull 2"),
+    ("move 1 drop 2", "--pull 2 --add 2"),
     ("lockout 1 Hamlet", "--heavy pipe --up-to 50"),
     ("changes 1", "--show Hamlet"),
   )
@@ -207,6 +211,66 @@ test "a piece can't be hung beside one with a name alike, until that's struck" w
     log(["hang 2 DROP 5", "strike 1 drop", "hang 1 Drop 125"])
     expect printed("status 1")[2..] == ["  Drop (125 lb)"]
     expect_refused("hang 1 drop 125", "set 1: Drop is already on the pipe")
+  })
+}
+
+test "a move strikes a piece and hangs it, with its weight on record" with scenarios {
+  with_rail(() => {
+    expect printed("move 1 drop 2 --pull 4 --add 4") == [
+      "entry 4: set 1: struck drop, pulled 4 bricks",
+      "entry 5: set 2: hung drop (100 lb), added 4 bricks",
+      "set 1: pipe 0 lb, 0 bricks, even, in weight",
+      "set 2: pipe 100 lb, 4 bricks, even, in weight",
+    ]
+    expect printed("move 2 drop 1") == [
+      "entry 6: set 2: struck drop",
+      "entry 7: set 1: hung drop (100 lb)",
+      "set 1: pipe 100 lb, 0 bricks, 100 lb pipe-heavy, OUT OF WEIGHT",
+      "  to put it in weight, add 4 bricks",
+      "set 2: pipe 0 lb, 4 bricks, 100 lb arbor-heavy, OUT OF WEIGHT",
+      "  to put it in weight, pull 4 bricks",
+    ]
+  })
+}
+
+test "a move is refused whole if either half is" with scenarios {
+  with_rail(() => {
+    log(["hang 1 wall 300", "hang 1 leko 5", "hang 2 Leko 250"])
+    files = saved_files()
+    expect_refused("move 3 drop 2", "there's no set 3")
+    expect_refused("move 1 drop 3", "there's no set 3")
+    expect_refused("move 1 Drop 2", "set 1: Drop isn't on the pipe")
+    expect_refused("move 1 drop 2 --pull 5 --add 11", "set 1: the arbor has only 4 bricks")
+    expect_refused("move 1 leko 2", "set 2: Leko is already on the pipe")
+    expect_refused(
+      "move 1 wall 2",
+      "set 2: the pipe would be over a rating of 500 lb (it has 250 lb)",
+    )
+    expect_refused(
+      "move 1 drop 2 --pull 4 --add 11",
+      "set 2: the arbor would be over a capacity of 10 bricks (it has 0)",
+    )
+    expect saved_files() == files
+  })
+}
+
+test "advice aims at the nearest count that fits, and a lockout silences it" with scenarios {
+  (before, expected) = each(
+    ("hang 2 wall 12.5", "  to put it in weight, add 4 bricks"),
+    ("hang 2 wall 12.6", "  to put it in weight, add 5 bricks"),
+    ("bricks 2 --add 5", "  to put it in weight, pull 1 brick"),
+    ("hang 2 wall 165", "  to put it in weight, add 10 bricks"),
+    ("hang 2 wall 165.1", "  no count of bricks would put it in weight"),
+    ("rerate 2 --rating 500 --capacity 9 --brick 40 --tolerance 19.9", "  no count of bricks"),
+    ("hang 2 wall 15 --add 4", "set 2: pipe 115 lb, 4 bricks, 15 lb pipe-heavy, in weight"),
+    (
+      "lockout 2 Lear --heavy arbor --up-to 5",
+      "set 2: pipe 100 lb, 0 bricks, 100 lb pipe-heavy, OUT",
+    ),
+  )
+  with_rail(() => {
+    log([before])
+    expect printed("move 1 drop 2").last() is some(line) and line.starts_with(expected)
   })
 }
 
@@ -456,6 +520,7 @@ test "a name on record that ends in a no-break space can still be used" with sce
     })
 
     expect_refused("opening Lear", "Lear\u{a0} has already opened")
+    log(["install 2 {hardware}", "move 1 'drop\u{a0}' 2", "move 2 'drop\u{a0}' 1"])
     log(["strike 1 'drop\u{a0}'", "changes 1 --show 'Lear\u{a0}'", "audit"])
   })
 }
@@ -514,6 +579,7 @@ table Interrupted | command: Text {
   release         | "book release 2"
   opening         | "book opening Hamlet"
   install         | "book install 3 {hardware}"
+  move            | "book move 1 drop 2 --pull 4 --add 4"
 }
 
 test "whatever fails, a change is there whole or not at all" with scenarios {

@@ -3,7 +3,8 @@ pub module
 
 import cli
 import unicode
-import rigging/lineset { Side }
+import rigging/changeover { Move, Step }
+import rigging/lineset { Lockout, Side }
 import rigging/measures { BrickCount, Limits, Name, PositiveWeight, SetNumber, Weight }
 
 // Keeps a fly rail's logbook in a folder. Weights are in pounds, to a tenth.
@@ -18,6 +19,7 @@ pub type Command =
   | lockout(set: SetNumber, show: NewName, Allowance)  // lock a set out of balance
   | release(set: SetNumber)  // end a set's lockout
   | opening(show: NewName)  // log a show's opening night
+  | move(Transfer)  // move a piece to another set
   | status(set: SetNumber?)  // show the rail, or one set
   | out  // list sets out of weight
   | changes(set: SetNumber, Since)  // show changes since opening
@@ -42,6 +44,14 @@ pub data Bricks {
 
 pub type SomeBricks = Bricks where it.added() != 0, "give --add or --pull, with 1 or more bricks"
 
+pub data Transfer {
+  from: SetNumber,
+  piece: Name,
+  to: SetNumber,
+  pull: BrickCount?,  // bricks that come off FROM's arbor
+  add: BrickCount?,   // bricks that go on TO's arbor
+} where from != to, "FROM and TO have to be different sets"
+
 pub data Allowance {
   heavy: Side,            // the side that may be heavy
   up_to: PositiveWeight,  // how much heavier it may be
@@ -61,12 +71,35 @@ Hardware is cli.Cli {
 }
 
 Bricks is cli.Cli { add as "--add BRICKS", pull as "--pull BRICKS" }
+
+Transfer is cli.Cli {
+  from as "FROM", piece as "PIECE", to as "TO", pull as "--pull BRICKS", add as "--add BRICKS"
+}
+
 Since is cli.Cli { show as "--show SHOW" }
 Allowance is cli.Cli { heavy as "--heavy", up_to as "--up-to LB" }
 
-internal fn Hardware.limits(self) -> Limits {
+// It's none if the command isn't a step, as a question isn't.
+internal fn Command.step(self) -> Step? {
+  match self {
+    :install(set, hardware) => :log(:install(set, hardware.limits()))
+    :rerate(set, hardware) => :log(:change(set, :rerate(hardware.limits())))
+    :hang(set, piece, weight, bricks) => :log(:change(set, :hang(piece, weight, bricks.added())))
+    :strike(set, piece, bricks) => :log(:change(set, :strike(piece, bricks.added())))
+    :bricks(set, bricks) => :log(:change(set, :reweight(bricks.added())))
+    :lockout(set, show, Allowance { heavy, up_to }) =>
+      :log(:change(set, :lock_out(Lockout { show, heavy, up_to })))
+    :release(set) => :log(:change(set, :release))
+    :opening(show) => :log(:opening(show))
+    :move(Transfer { from, piece, to, pull, add }) =>
+      :move(Move { from, piece, to, pulled: pull else 0, added: add else 0 })
+    :status(_) | :out | :changes(_, _) | :fit(_) | :audit => none
+  }
+}
+
+fn Hardware.limits(self) -> Limits {
   Limits { rating: @rating, capacity: @capacity, brick: @brick, tolerance: @tolerance }
 }
 
 // It's negative if bricks are pulled.
-internal fn Bricks.added(self) -> Int { (@add else 0) - (@pull else 0) }
+fn Bricks.added(self) -> Int { (@add else 0) - (@pull else 0) }

@@ -3,11 +3,10 @@ pub module
 
 import error
 import journal/logbook { Trouble }
-import rigging/changeover { RefusedStep }
+import rigging/changeover { Move, RefusedStep, Step }
 import rigging/history { Discrepancy }
-import rigging/lineset { Lockout }
-import rigging/season { Event, Refusal }
-import ./arguments { Bricks, Command }
+import rigging/season { Refusal, Season }
+import ./arguments { Bricks, Command, Transfer }
 import ./reports
 
 // Returns what to print. The logbook is closed by then, so a slow reader holds nobody up.
@@ -29,6 +28,8 @@ pub fn run(folder: Path, command: Command) -> Text fails Refusal | Trouble | Dis
         steps == [:log(:change(set, :hang(piece, weight, (add else 0) - (pull else 0))))]
       :strike(set, piece, Bricks { add, pull }) =>
         steps == [:log(:change(set, :strike(piece, (add else 0) - (pull else 0))))]
+      :move(Transfer { from, piece, to, pull, add }) =>
+        steps == [:move(Move { from, piece, to, pulled: pull else 0, added: add else 0 })]
       else => true
     }
   }
@@ -41,18 +42,6 @@ pub fn run(folder: Path, command: Command) -> Text fails Refusal | Trouble | Dis
   ]
 
   match command {
-    :install(set, hardware) => record(folder, :install(set, hardware.limits()))
-    :rerate(set, hardware) => record(folder, :change(set, :rerate(hardware.limits())))
-    :hang(set, piece, weight, bricks) =>
-      record(folder, :change(set, :hang(piece, weight, bricks.added())))
-    :strike(set, piece, bricks) => record(folder, :change(set, :strike(piece, bricks.added())))
-    :bricks(set, bricks) => record(folder, :change(set, :reweight(bricks.added())))
-    :lockout(set, show, allowance) => {
-      lockout = Lockout { show, heavy: allowance.heavy, up_to: allowance.up_to }
-      record(folder, :change(set, :lock_out(lockout)))
-    }
-    :release(set) => record(folder, :change(set, :release))
-    :opening(show) => record(folder, :opening(show))
     :status(none) => reports.rail(logbook.read(folder))
     :status(some(set)) => reports.one_set(logbook.read(folder), set)
     :out => reports.out_of_weight(logbook.read(folder))
@@ -65,16 +54,28 @@ pub fn run(folder: Path, command: Command) -> Text fails Refusal | Trouble | Dis
     }
     :fit(weight) => reports.fit(logbook.read(folder), weight)
     :audit => reports.audit(logbook.read(folder))
+    else => record_step(folder, command.step() else panic("every other command is a step"))
   }
 }
 
-fn record(folder: Path, event: Event) -> Text {
-  var book = if event is :install(_, _) {
+fn record_step(folder: Path, step: Step) -> Text {
+  record(folder, [step], (season, first) => match step {
+    :log(event) => reports.confirmation(season, event)
+    :move(_) => reports.changeover(season, first)
+  }) catch RefusedStep(refused) {
+    fail refused.refusal
+  }
+}
+
+// `report` is given the season, and the position of the first new entry.
+fn record<E>(folder: Path, steps: [Step], report: fn(Season, Size) -> Text fails E) -> Text {
+  var book = if steps is [:log(:install(_, _)), ..] {
     logbook.open_or_create(folder)
   } else {
     logbook.open(folder)
   }
 
-  book.record([:log(event)], Clock.now()) catch RefusedStep(refused) { fail refused.refusal }
-  reports.confirmation(book.season, event)
+  first = book.season.entries.size
+  book.record(steps, Clock.now())
+  report(book.season, first)
 }

@@ -15,6 +15,31 @@ internal fn confirmation(season: Season, event: Event) -> Text {
   recorded + "set {number}: {words.state(season.set(number))}\n"
 }
 
+// Confirms the entries from `first` on, and says how they left their sets.
+internal fn changeover(season: Season, first: Size) -> Text {
+  made = season.entries[first..]
+  var report = ""
+  for index, entry in made {
+    report += "entry {first + index + 1}: {words.event(entry.event)}\n"
+  }
+
+  report + final_states(season, made)
+}
+
+fn final_states(season: Season, made: [Entry]) -> Text {
+  numbers = Set.of(made.filter_map(entry => entry.event.set())).keys().sorted()
+  numbers.map(number => state_with_advice(number, season.sets[number])).join("")
+}
+
+fn state_with_advice(number: SetNumber, set: Lineset) -> Text {
+  state = "set {number}: {words.state(set)}\n"
+  if set.lockout is not none or balance.balance(set) is :in_weight { return state }
+  match fitting.bricks_to_balance(set, set.load) {
+    some(added) => state + "  to put it in weight, {words.advice(added)}\n"
+    none => state + "  no count of bricks would put it in weight\n"
+  }
+}
+
 internal fn rail(season: Season) -> Text {
   claim any table_of(_, listed) returned text {
     text == result and every number, _ in season.sets { listed.has(number) }

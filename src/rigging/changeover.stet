@@ -1,9 +1,14 @@
 // Steps that join the season together or not at all. Most commands are a changeover of one step.
 pub module
 
+import ./measures { BrickCount, Name, SetNumber }
 import ./season { Entry, Event, Refusal, Season }
 
-pub type Step = log(Event)
+pub type Step = log(Event) | move(Move)
+
+// A piece is struck from one set, whose arbor loses `pulled` bricks, and is hung on another.
+pub data Move { from: SetNumber, piece: Name, to: SetNumber, pulled: BrickCount, added: BrickCount }
+  where from != to
 
 // The first step that the rules refuse, by its index.
 pub data RefusedStep { index: Size, refusal: Refusal }
@@ -24,6 +29,11 @@ pub fn outcome(season: Season, steps: [Step], at: Moment) -> Season fails Refuse
 fn take_step(edit draft: Season, step: Step, at: Moment) fails Refusal {
   match step {
     :log(event) => add(edit draft, Entry { at, event })
+    :move(Move { from, piece, to, pulled, added }) => {
+      weight = draft.set(from).pieces.get(piece) else fail Refusal.by_set(from, :not_hung(piece))
+      add(edit draft, Entry { at, event: :change(from, :strike(piece, -pulled)) })
+      add(edit draft, Entry { at, event: :change(to, :hang(piece, weight, added)) })
+    }
   }
 }
 
@@ -73,12 +83,32 @@ pub spec fn stops_at(was: Season, steps: [Step], at: Moment, index: Int) -> Bool
 
 spec fn accepts(season: Season, step: Step) -> Bool {
   match step {
-    :log(event) => season.allows(event) and not season.would_repeat_a_name(event)
+    :log(event) => is_acceptable(season, event)
+    :move(move) => halves(season, move) is some((strike, hang))
+      and is_acceptable(season, strike)
+      and is_acceptable(season, hang)
   }
+}
+
+spec fn is_acceptable(season: Season, event: Event) -> Bool {
+  season.allows(event) and not season.would_repeat_a_name(event)
+}
+
+// It's none if the piece isn't there to move.
+spec fn halves(season: Season, move: Move) -> (Event, Event)? {
+  weight = try (try season.sets.get(move.from)).pieces.get(move.piece)
+  (
+    :change(move.from, :strike(move.piece, -move.pulled)),
+    :change(move.to, :hang(move.piece, weight, move.added)),
+  )
 }
 
 spec fn is_taken(was: Season, step: Step, at: Moment, now: Season) -> Bool {
   match step {
     :log(event) => season.follows(was, Entry { at, event }, now)
+    :move(move) => halves(was, move) is some((strike, hang)) and any between: Season {
+      season.follows(was, Entry { at, event: strike }, between)
+        and season.follows(between, Entry { at, event: hang }, now)
+    }
   }
 }

@@ -1,4 +1,4 @@
-// Where a new piece could hang.
+// Where a new piece could hang, and how many bricks a set needs.
 pub module
 
 import ./balance
@@ -14,20 +14,29 @@ pub fn bricks_for(set: Lineset, weight: PositiveWeight) -> Int? {
   }
 
   if set.lockout is not none or weight > set.limits.rating - set.load { return none }
-  load: Weight = set.load + weight
+  bricks_to_balance(set, set.load + weight)
+}
+
+// The bricks to add, or to pull if it's negative, that leave the set nearest to even under this
+// load. It's none if no count that fits the arbor would be in weight.
+pub fn bricks_to_balance(set: Lineset, load: Weight) -> Int? {
+  claim if result is some(added) {
+    balances(set.limits, load.units, set.bricks + added)
+      and is_nearest(set.limits, load.units, set.bricks + added)
+  }
+
+  claim if result is none {
+    every bricks: Int { not balances(set.limits, load.units, bricks) }
+  }
+
   bricks = nearest_count(set.limits, load)
   if (load - set.limits.brick * bricks).abs() > set.limits.tolerance { return none }
   bricks - set.bricks
 }
 
-// A tie goes to the smaller count.
 fn nearest_count(limits: Limits, load: Weight) -> BrickCount {
   claim result <= limits.capacity
-  claim every other: Int {
-    if 0 <= other <= limits.capacity {
-      gap(limits, load.units, result) <= gap(limits, load.units, other)
-    }
-  }
+  claim is_nearest(limits, load.units, result)
 
   whole = load.units / limits.brick.units
   if whole >= limits.capacity { return limits.capacity }
@@ -37,10 +46,21 @@ fn nearest_count(limits: Limits, load: Weight) -> BrickCount {
 
 spec fn can_take(set: Lineset, weight: PositiveWeight, bricks: Int) -> Bool {
   load = set.load.units + weight.units
-  set.lockout is none
-    and load <= set.limits.rating.units
-    and 0 <= bricks <= set.limits.capacity
-    and gap(set.limits, load, bricks) <= set.limits.tolerance.units
+  set.lockout is none and load <= set.limits.rating.units and balances(set.limits, load, bricks)
+}
+
+spec fn balances(limits: Limits, load: Int, bricks: Int) -> Bool {
+  0 <= bricks <= limits.capacity and gap(limits, load, bricks) <= limits.tolerance.units
+}
+
+// A tie goes to the smaller count.
+spec fn is_nearest(limits: Limits, load: Int, bricks: Int) -> Bool {
+  every other: Int {
+    if 0 <= other <= limits.capacity {
+      gap(limits, load, bricks) < gap(limits, load, other)
+        or (gap(limits, load, bricks) == gap(limits, load, other) and bricks <= other)
+    }
+  }
 }
 
 // In tenths of a pound.
@@ -56,4 +76,13 @@ pub fn advice_is_safe(set: Lineset, piece: Name, weight: PositiveWeight) -> Bool
   added = bricks_for(set, weight) else return true
   hung = set.after(:hang(piece, weight, added)) catch _ { return false }
   balance.balance(hung) is :in_weight
+}
+
+// The same goes for a set as it stands.
+pub fn rebalancing_is_safe(set: Lineset) -> Bool {
+  claim result
+
+  added = bricks_to_balance(set, set.load) else return true
+  reweighted = set.after(:reweight(added)) catch _ { return false }
+  balance.balance(reweighted) is :in_weight
 }
