@@ -2,8 +2,9 @@
 import cli
 import io
 import crew/arguments { Arguments }
-import crew/commands
+import crew/commands { RefusedLine }
 import crew/failures
+import crew/plans { BadPlan }
 import journal/logbook { Trouble }
 import rigging/history { Discrepancy }
 import rigging/ledger
@@ -11,7 +12,9 @@ import rigging/season { Refusal }
 import server/wal
 
 fn main() -> u8 {
-  claim if commands.run failed _ { result is 1 | 3 | 4 }
+  claim if commands.run failed _ {
+    if plans.read failed _ { result == 2 } else { result is 1 | 3 | 4 }
+  }
 
   // A crew that's told that nothing was recorded will log the change again.
   claim if result is 1 | 2 | 3 {
@@ -36,6 +39,8 @@ fn main() -> u8 {
   answer = commands.run(given.logbook.path(), given.command) catch e {
     return match e {
       Refusal(refusal) => failures.report_refusal(refusal)
+      RefusedLine(refused) => failures.report_refused_line(refused.line, refused.refusal)
+      BadPlan(bad) => failures.report_bad_plan(bad)
       Trouble(trouble) => failures.report_trouble(given.logbook.text(), trouble)
       Discrepancy(found) => failures.report_discrepancy(found)
     }

@@ -125,6 +125,9 @@ fn expect_given_twice(command: Str, option: Str) {
   expect (result.exit_code, result.stdout) == (2, "")
   expect result.stderr.contains("{option} was given twice")
   expect saved_files() == files
+  if not command.starts_with("changes") {
+    expect_failed_plan(command, 2, "line 1: {option} was given twice")
+  }
 }
 
 test "a second --add or --rating doesn't take the place of the first" with scenarios {
@@ -271,6 +274,140 @@ test "advice aims at the nearest count that fits, and a lockout silences it" wit
   with_rail(() => {
     log([before])
     expect printed("move 1 drop 2").last() is some(line) and line.starts_with(expected)
+  })
+}
+
+fn planned(text: Str) -> List<Text> {
+  write_file("plan.txt", text)
+  printed("plan plan.txt")
+}
+
+fn expect_failed_plan(contents: [u8], exit_code: Int, message: Str) {
+  write_file("plan.txt", contents)
+  (files, audit) = (saved_files(), run_command("book audit"))
+  expect run_command("book plan plan.txt")
+    == CommandResult { exit_code, stderr: "flyrail: {message}\n" }
+  expect run_command("book audit") == audit
+
+  // The rules are checked with the log open, and opening it may trim its padding.
+  if exit_code != 1 { expect saved_files() == files }
+}
+
+// Runs a scene on a logbook that a plan has started.
+fn with_hamlet(scene: fn()) {
+  scenarios.run(main, autostart: false, () => {
+    write_file(
+      "rail.txt",
+      [
+        "# The rail, and Hamlet",
+        "install 1 --rating 1000 --capacity 30 --brick 25 --tolerance 15",
+        "install 3 --rating 1000 --capacity 10 --brick 25 --tolerance 15",
+        "install 2 --rating 600 --capacity 20 --brick 12.5 --tolerance 10",
+        "",
+        `hang 1 "Act 2 drop" 200 --add 8`,
+        "hang\t2  \"6\"\" fresnel\"\t12 --add=1",
+        "opening Hamlet\n",
+      ].join("\n"),
+    )
+    result = run_command("book plan rail.txt")
+    expect result.exit_code == 0
+    expect result.stdout.lines() == [
+      "entry 1: set 1: installed, rated for 1000 lb, holds 30 bricks of 25 lb, tolerance 15 lb",
+      "entry 2: set 3: installed, rated for 1000 lb, holds 10 bricks of 25 lb, tolerance 15 lb",
+      "entry 3: set 2: installed, rated for 600 lb, holds 20 bricks of 12.5 lb, tolerance 10 lb",
+      "entry 4: set 1: hung Act 2 drop (200 lb), added 8 bricks",
+      `entry 5: set 2: hung 6" fresnel (12 lb), added 1 brick`,
+      "entry 6: Hamlet opened",
+      "set 1: pipe 200 lb, 8 bricks, even, in weight",
+      "set 2: pipe 12 lb, 1 brick, 0.5 lb arbor-heavy, in weight",
+      "set 3: pipe 0 lb, 0 bricks, even, in weight",
+    ]
+    scene()
+  })
+}
+
+test "a plan's steps become ordinary entries" with scenarios {
+  with_hamlet(() => {
+    expect_refused(
+      "move 1 'Act 2 drop' 3 --pull 8 --add 11",
+      "set 3: the arbor would be over a capacity of 10 bricks (it has 0)",
+    )
+    expect printed("move 1 'Act 2 drop' 3 --add 8") == [
+      "entry 7: set 1: struck Act 2 drop",
+      "entry 8: set 3: hung Act 2 drop (200 lb), added 8 bricks",
+      "set 1: pipe 0 lb, 8 bricks, 200 lb arbor-heavy, OUT OF WEIGHT",
+      "  to put it in weight, pull 8 bricks",
+      "set 3: pipe 200 lb, 8 bricks, even, in weight",
+    ]
+
+    from_windows = [
+      "\u{feff}lockout 3 \"King Lear\" --heavy pipe --up-to 50",
+      "bricks 3 --pull 2",
+      "  # Too little for set 1",
+      `lockout 1 "King Lear" --heavy arbor --up-to 100`,
+      `opening "King Lear"`,
+    ].join("\r\n")
+    expect planned(from_windows) == [
+      "entry 9: set 3: locked out for King Lear, up to 50 lb pipe-heavy",
+      "entry 10: set 3: pulled 2 bricks",
+      "entry 11: set 1: locked out for King Lear, up to 100 lb arbor-heavy",
+      "entry 12: King Lear opened",
+      "set 1: pipe 0 lb, 8 bricks, 200 lb arbor-heavy, OUT OF WEIGHT",
+      "set 3: pipe 200 lb, 6 bricks, 50 lb pipe-heavy, locked out",
+    ]
+    expect printed("changes 3 --show Hamlet")[2..5].map(line => line.cut(',').0)
+      == ["entry 8", "entry 9", "entry 10"]
+    expect printed("audit").has("replayed 12 entries, and the result matches the rail on record:")
+  })
+}
+
+test "a plan stops at the first step that's refused, and records nothing" with scenarios {
+  with_hamlet(() => {
+    expect_failed_plan(
+      "hang 3 cyc 100 --add 4\nhang 1 Cyc 100 --add 4\n# The names would now meet.\n"
+        + "move 1 Cyc 3 --pull 4 --add 4\n",
+      1,
+      "line 4: refused: set 3: cyc is already on the pipe",
+    )
+    expect_failed_plan(
+      "move 1 \"Act 2 drop\" 2\nopening Lear\n\nopening LEAR\nrelease 9",
+      1,
+      "line 4: refused: Lear has already opened",
+    )
+  })
+}
+
+test "a plan's whole file is checked before any rule is" with scenarios {
+  with_hamlet(() => {
+    expect_failed_plan(
+      "bricks 1 --add 1\nstrike 3 cyc\nhang 3 cyc 100 --add 2 --add 2\n",
+      2,
+      "line 3: --add was given twice",
+    )
+    expect_failed_plan(
+      "release 1\nstatus\n",
+      2,
+      "line 2: a step has to be a change to the rail, or an opening",
+    )
+    expect_failed_plan("\nopening \"Lear\nstatus", 2, "line 2: a quote isn't closed")
+    expect_failed_plan("hang 1 wall 0", 2, "line 1: WEIGHT: has to be more than 0")
+    expect_failed_plan("# Nothing yet\n", 2, "the plan has no steps")
+    expect_failed_plan(
+      concat(["opening Caf", [0xe9]]),
+      2,
+      `can't read the plan: "plan.txt": it isn't UTF-8 text`,
+    )
+    expect run_command("book plan missing.txt").exit_code == 2
+  })
+}
+
+test "only a plan that begins with install, and is accepted, starts a logbook" with scenarios {
+  scenarios.run(main, autostart: false, () => {
+    no_logbook = "there's no logbook in book. Installing a set starts one"
+    expect_failed_plan("opening Lear\ninstall 1 {hardware}", 3, no_logbook)
+    expect_failed_plan("install 1 {hardware}\nrelease 2", 1, "line 2: refused: there's no set 2")
+    expect_failed_plan("", 2, "the plan has no steps")
+    main_host().run_function(() => { expect not io.exists("book") })
   })
 }
 

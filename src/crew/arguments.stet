@@ -8,9 +8,12 @@ import rigging/lineset { Lockout, Side }
 import rigging/measures { BrickCount, Limits, Name, PositiveWeight, SetNumber, Weight }
 
 // Keeps a fly rail's logbook in a folder. Weights are in pounds, to a tenth.
-pub data Arguments { logbook: cli.File, command: Command }
+pub data Arguments { logbook: cli.File, command: Command<cli.File> }
 
-pub type Command =
+// A line of a plan. It's read as a command is, but can't choose a file.
+pub data StepWords { command: Command<Text> }
+
+pub type Command<F> =
   | install(set: SetNumber, Hardware)  // add an empty lineset
   | rerate(set: SetNumber, Hardware)  // correct a set's limits
   | hang(set: SetNumber, piece: NewName, weight: PositiveWeight, Bricks)  // hang a piece and bricks
@@ -20,6 +23,7 @@ pub type Command =
   | release(set: SetNumber)  // end a set's lockout
   | opening(show: NewName)  // log a show's opening night
   | move(Transfer)  // move a piece to another set
+  | plan(file: F)  // log a file of steps, all or none
   | status(set: SetNumber?)  // show the rail, or one set
   | out  // list sets out of weight
   | changes(set: SetNumber, Since)  // show changes since opening
@@ -62,6 +66,7 @@ pub data Since {
 }
 
 pub Arguments is cli.Cli { logbook as "LOGBOOK", command as "COMMAND" }
+pub StepWords is cli.Cli { command as "COMMAND" }
 
 Hardware is cli.Cli {
   rating as "--rating LB",
@@ -93,7 +98,7 @@ internal fn Command.step(self) -> Step? {
     :opening(show) => :log(:opening(show))
     :move(Transfer { from, piece, to, pull, add }) =>
       :move(Move { from, piece, to, pulled: pull else 0, added: add else 0 })
-    :status(_) | :out | :changes(_, _) | :fit(_) | :audit => none
+    :plan(_) | :status(_) | :out | :changes(_, _) | :fit(_) | :audit => none
   }
 }
 

@@ -1,16 +1,22 @@
 // Carries out one command.
 pub module
 
+import cli
 import error
 import journal/logbook { Trouble }
 import rigging/changeover { Move, RefusedStep, Step }
 import rigging/history { Discrepancy }
 import rigging/season { Refusal, Season }
 import ./arguments { Bricks, Command, Transfer }
+import ./plans { BadPlan }
 import ./reports
 
+// The first step of a plan that the rules refuse.
+pub data RefusedLine { line: Int, refusal: Refusal }
+
 // Returns what to print. The logbook is closed by then, so a slow reader holds nobody up.
-pub fn run(folder: Path, command: Command) -> Text fails Refusal | Trouble | Discrepancy {
+pub fn run(folder: Path, command: Command<cli.File>) -> Text
+    fails Refusal | RefusedLine | BadPlan | Trouble | Discrepancy {
   // A question never opens the logbook for writing.
   claim if command is :audit | :status(_) | :out | :changes(_, _) | :fit(_) {
     logbook.open never called and logbook.open_or_create never called
@@ -54,6 +60,7 @@ pub fn run(folder: Path, command: Command) -> Text fails Refusal | Trouble | Dis
     }
     :fit(weight) => reports.fit(logbook.read(folder), weight)
     :audit => reports.audit(logbook.read(folder))
+    :plan(file) => record_plan(folder, file.path())
     else => record_step(folder, command.step() else panic("every other command is a step"))
   }
 }
@@ -67,10 +74,17 @@ fn record_step(folder: Path, step: Step) -> Text {
   }
 }
 
+fn record_plan(folder: Path, file: Path) -> Text {
+  plan = plans.read(file)
+  record(folder, plan.steps, reports.changeover) catch RefusedStep(refused) {
+    fail RefusedLine { line: plan.lines[refused.index], refusal: refused.refusal }
+  }
+}
+
 // `report` is given the season, and the position of the first new entry.
 fn record<E>(folder: Path, steps: [Step], report: fn(Season, Size) -> Text fails E) -> Text {
   var book = if steps is [:log(:install(_, _)), ..] {
-    logbook.open_or_create(folder)
+    logbook.open_or_create(folder, steps)
   } else {
     logbook.open(folder)
   }

@@ -7,10 +7,17 @@ import journal/logbook { Trouble }
 import rigging/history { Discrepancy }
 import rigging/lineset
 import rigging/season { Refusal }
+import ./plans { BadPlan, Mistake }
 import ./words
 
-pub fn report_refusal(refusal: Refusal) -> u8 {
-  reason = match refusal {
+pub fn report_refusal(refusal: Refusal) -> u8 { report(1, "refused: {reason(refusal)}") }
+
+pub fn report_refused_line(line: Int, refusal: Refusal) -> u8 {
+  report(1, "line {line}: refused: {reason(refusal)}")
+}
+
+fn reason(refusal: Refusal) -> Text {
+  match refusal {
     :no_such_set(set) => "there's no set {set}"
     :already_installed(set) => "set {set} is already installed"
     :by_set(set, why) => "set {set}: {set_reason(why)}"
@@ -18,8 +25,6 @@ pub fn report_refusal(refusal: Refusal) -> u8 {
     :no_opening(some(show)) => "no opening night is on record for {show}"
     :no_opening(none) => "no opening night is on record"
   }
-
-  report(1, "refused: {reason}")
 }
 
 fn set_reason(refusal: lineset.Refusal) -> Text {
@@ -33,6 +38,24 @@ fn set_reason(refusal: lineset.Refusal) -> Text {
     :not_hung(piece) => "{piece} isn't on the pipe"
     :already_locked_out(show) => "it's already locked out for {show}"
     :not_locked_out => "it isn't locked out"
+  }
+}
+
+pub fn report_bad_plan(bad: BadPlan) -> u8 {
+  match bad {
+    :unreadable(e) => report(2, "can't read the plan: {e}")
+    :no_steps => report(2, "the plan has no steps")
+    :bad_line(line, mistake) => report(2, "line {line}: {mistake_in_step(mistake)}")
+  }
+}
+
+fn mistake_in_step(mistake: Mistake) -> Text {
+  match mistake {
+    :unclosed_quote => "a quote isn't closed"
+    :text_after_quote => "a closing quote has to end its word"
+    :not_a_step => "a step has to be a change to the rail, or an opening"
+    :given_twice(option) => "{option} was given twice"
+    :wrong_words(e) => "{e}"
   }
 }
 

@@ -29,10 +29,12 @@ pub type Trouble =
 // While one is open, no other process can write to its folder's log.
 pub unique type Logbook { pub readonly season: Season, folder: Path, log: wal.BlockingLog }
 
-pub fn open_or_create(folder: Path) -> Logbook fails Trouble {
+// If the steps that it's wanted for would be refused, it starts no logbook.
+pub fn open_or_create(folder: Path, steps: [Step] = []) -> Logbook fails RefusedStep | Trouble {
   claim before open_log(_) { whole_season returned _ }
 
-  _ = whole_season(folder)
+  season = whole_season(folder)
+  if season.entries.is_empty() { _ = changeover.outcome(season, steps, Clock.now()) }
   open_log(folder)
 }
 

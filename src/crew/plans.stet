@@ -1,0 +1,90 @@
+// A plan's file, which has a step on each line, written as on the command line.
+pub module
+
+import cli
+import io
+import scan
+import rigging/changeover { Step }
+import ./arguments { StepWords }
+
+// `lines` has the line of each step, counted from 1.
+pub data Plan { steps: List<Step>, lines: List<Int> }
+
+pub type BadPlan = unreadable(io.Error) | no_steps | bad_line(line: Int, Mistake)
+
+pub type Mistake =
+  | unclosed_quote
+  | text_after_quote
+  | not_a_step
+  | given_twice(option: Text)
+  | wrong_words(cli.Error)
+
+const spaces = ascii_set(" \t")
+
+internal fn read(file: Path) -> Plan fails BadPlan {
+  parse(io.read_text(file) catch e { fail BadPlan.unreadable(e) })
+}
+
+fn parse(text: Str) -> Plan fails BadPlan {
+  var plan = Plan { steps: [], lines: [] }
+  for index, line in text.lines() {
+    if is_skipped(line) { continue }
+    plan.steps.push(parse_step(line) catch mistake { fail BadPlan.bad_line(index + 1, mistake) })
+    plan.lines.push(index + 1)
+  }
+
+  if plan.steps.is_empty() { fail BadPlan.no_steps }
+  plan
+}
+
+fn is_skipped(line: Str) -> Bool { line.trim_chars(spaces).get(0) is none | some('#') }
+
+fn parse_step(line: Str) -> Step fails Mistake {
+  words = split_words(line)
+  given = cli.parse<StepWords>("flyrail", words.map(word => word[..])) catch e {
+    fail if e.reason is :help { Mistake.not_a_step } else { Mistake.wrong_words(e) }
+  }
+
+  step = given.command.step() else fail Mistake.not_a_step
+  if repeated_option(words) is some(option) { fail Mistake.given_twice(option) }
+  step
+}
+
+fn split_words(line: Str) -> List<Text> fails Mistake {
+  var scanner = scan.new(line), words = List<Text>()
+  loop {
+    scanner.skip_while(spaces)
+    if scanner.is_at_end() { return words }
+    if scanner.eat("\"") {
+      words.push(rest_of_quoted_word(edit scanner))
+    } else {
+      words.push(scanner.eat_until_one_of(spaces))
+    }
+  }
+}
+
+fn rest_of_quoted_word(edit scanner: scan.Scanner) -> Text fails Mistake {
+  var word = ""
+  loop {
+    word += scanner.eat_until('"')
+    if not scanner.eat("\"") { fail Mistake.unclosed_quote }
+    if not scanner.eat("\"") { break }
+    word += "\""
+  }
+
+  if scanner.peek_byte() is some(next) and not spaces.has(next) { fail Mistake.text_after_quote }
+  word
+}
+
+// Unlike cli.read, cli.parse can't be told to refuse these. In words that it has accepted, each one
+// that starts with two dashes is an option, until `--`. No step has an option with one dash.
+fn repeated_option(words: [Text]) -> Text? {
+  var seen = Set<Text>()
+  for word in words {
+    if word == "--" { break }
+    (option, _) = word.cut('=')
+    if option.starts_with("--") and not seen.add(option) { return option }
+  }
+
+  none
+}

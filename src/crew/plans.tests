@@ -1,0 +1,54 @@
+test "spaces and tabs part the words, except in quotes" {
+  expect split_words(" hang\t2  \"6\"\" fresnel\"\t12 ") == ["hang", "2", `6" fresnel`, "12"]
+  expect split_words(`6" a"b #1 20' c\d`) == [`6"`, `a"b`, "#1", "20'", `c\d`]
+  expect split_words(`"" """" "a"""`) == ["", `"`, `a"`]
+  expect split_words("a\u{a0}b") == ["a\u{a0}b"]
+}
+
+test "a quote has to be closed, at the end of its word" {
+  expect split_words(each(`"`, `a "b c`, `"a""`, `"""`)) fails :unclosed_quote
+  expect split_words(each(`"a"b`, `""a`, `"6" fresnel" "a"#`)) fails :text_after_quote
+}
+
+test "any words can be quoted, and are read back as they were" (words: List<Text>) {
+  quoted = words.map(word => "\"{word.replace(`"`, `""`)}\"")
+  expect split_words(quoted.join(each(" ", "\t", " \t "))) == words
+}
+
+test "blank lines and comments are skipped, but counted" {
+  plan = parse("\u{feff}# \"Lear\r\n\r\nrelease 1\r\n \t\n\t #release 2\n\trelease 3")
+  expect plan.steps == [:log(:change(1, :release)), :log(:change(3, :release))]
+  expect plan.lines == [3, 6]
+  expect parse(each("", "\u{feff}", "\n \n# release 1\n")) fails :no_steps
+}
+
+test "only a change is a step" {
+  line = each("status", "out", "changes 1", "fit 5", "audit", "plan a", "help", "release 1 -h")
+  expect parse("release 1\n{line}\nrelease") fails :bad_line(2, :not_a_step)
+}
+
+test "a step's words are checked as a command's are" {
+  line = each(
+    "hung 1",
+    "release",
+    "release 1 # done",
+    `"#" release 1`,
+    `opening ""`,
+    "opening Lear\u{a0}",
+    "opening a\rb",
+    "bricks 1",
+    "hang 1 drop 5 --add 1 --pull 1",
+    "hang 1 drop 5 --try",
+    "move 1 drop 1",
+  )
+  expect parse(line) fails :bad_line(1, :wrong_words(_))
+}
+
+test "a name that looks like an option can follow --, and isn't taken for a repeat" {
+  expect parse_step("hang 1 --add 2 -- --add 5") == :log(:change(1, :hang("--add", 5, 2)))
+  expect parse_step(`hang 1 drop 5 "--add" 2 --add=2 --`) fails :given_twice("--add")
+}
+
+test "no text makes the parser panic" (text: Text) {
+  _ = parse(each("", "opening ", "hang 1 \"") + text) catch _ { return }
+}
