@@ -1,6 +1,7 @@
 // flyrail LOGBOOK COMMAND
 import cli
 import io
+import system
 import crew/arguments { Arguments }
 import crew/commands { RefusedLine }
 import crew/failures
@@ -36,6 +37,10 @@ fn main() -> u8 {
     or any logbook.read returned on_record { ledger.adds_up(on_record) }
 
   given = cli.read<Arguments>("flyrail", reject_repeats: true) catch e { return cli.report(e) }
+  if arguments.repeated_option(Env.args().map(word => word[..])) is some(option) {
+    return cli.report(cli.invalid("flyrail", "{system.unquoted_line(option)} was given twice"))
+  }
+
   answer = commands.run(given.logbook.path(), given.command) catch e {
     return match e {
       Refusal(refusal) => failures.report_refusal(refusal)

@@ -285,8 +285,10 @@ fn planned(text: Str) -> List<Text> {
 fn expect_failed_plan(contents: [u8], exit_code: Int, message: Str) {
   write_file("plan.txt", contents)
   (files, audit) = (saved_files(), run_command("book audit"))
-  expect run_command("book plan plan.txt")
-    == CommandResult { exit_code, stderr: "flyrail: {message}\n" }
+  failure = CommandResult { exit_code, stderr: "flyrail: {message}\n" }
+  expect run_command("book plan plan.txt --try") == failure
+  expect saved_files() == files
+  expect run_command("book plan plan.txt") == failure
   expect run_command("book audit") == audit
 
   // The rules are checked with the log open, and opening it may trim its padding.
@@ -358,6 +360,50 @@ test "a plan's steps become ordinary entries" with scenarios {
     expect printed("changes 3 --show Hamlet")[2..5].map(line => line.cut(',').0)
       == ["entry 8", "entry 9", "entry 10"]
     expect printed("audit").has("replayed 12 entries, and the result matches the rail on record:")
+  })
+}
+
+test "--try reports by line, with advice, and changes no file" with scenarios {
+  with_hamlet(() => {
+    write_file(
+      "lear.txt",
+      [
+        "# Hamlet to Lear",
+        `move 1 "Act 2 drop" 2 --pull 8 --add 18`,
+        "",
+        `hang 3 "20' wall" 400 --add 10`,
+        "hang 1 scrim 62.5\n",
+      ].join("\n"),
+    )
+    files = saved_files()
+    expect printed(each("plan lear.txt --try", "plan --try lear.txt")) == [
+      "line 2: set 1: struck Act 2 drop, pulled 8 bricks",
+      "line 2: set 2: hung Act 2 drop (200 lb), added 18 bricks",
+      "line 4: set 3: hung 20' wall (400 lb), added 10 bricks",
+      "line 5: set 1: hung scrim (62.5 lb)",
+      "set 1: pipe 62.5 lb, 0 bricks, 62.5 lb pipe-heavy, OUT OF WEIGHT",
+      "  to put it in weight, add 2 bricks",
+      "set 2: pipe 212 lb, 19 bricks, 25.5 lb arbor-heavy, OUT OF WEIGHT",
+      "  to put it in weight, pull 2 bricks",
+      "set 3: pipe 400 lb, 10 bricks, 150 lb pipe-heavy, OUT OF WEIGHT",
+      "  no count of bricks would put it in weight",
+      "tried only: nothing was recorded",
+    ]
+    expect run_command("book plan lear.txt --try --try")
+      == CommandResult { exit_code: 2, stderr: "flyrail: --try was given twice (see --help)\n" }
+    expect saved_files() == files
+  })
+}
+
+test "--try starts no logbook" with scenarios {
+  scenarios.run(main, autostart: false, () => {
+    write_file("plan.txt", "install 1 {hardware}")
+    expect printed("plan plan.txt --try") == [
+      "line 1: set 1: installed, rated for 500 lb, holds 10 bricks of 25 lb, tolerance 15 lb",
+      "set 1: pipe 0 lb, 0 bricks, even, in weight",
+      "tried only: nothing was recorded",
+    ]
+    main_host().run_function(() => { expect not io.exists("book") })
   })
 }
 
@@ -854,6 +900,7 @@ test "every command says which file is missing, and none touches the other" with
     expect is_checkpointed() == has_checkpoint
     audit = printed("audit")
     remove_file("book/{lost}")
+    write_file("plan.txt", "install 3 {hardware}")
     left = saved_files()
 
     stderr = "flyrail: the logbook in book is damaged: {lost} is missing. Restore a backup\n"
@@ -866,6 +913,9 @@ test "every command says which file is missing, and none touches the other" with
       "bricks 2 --add 1",
       "opening Hamlet",
       "install 3 {hardware}",
+      "move 1 drop 2",
+      "plan plan.txt",
+      "plan plan.txt --try",
     ] {
       expect run_command("book {command}") == CommandResult { exit_code: 3, stderr }
       expect saved_files() == left

@@ -23,7 +23,7 @@ pub type Command<F> =
   | release(set: SetNumber)  // end a set's lockout
   | opening(show: NewName)  // log a show's opening night
   | move(Transfer)  // move a piece to another set
-  | plan(file: F)  // log a file of steps, all or none
+  | plan(file: F, Trial)  // log a file of steps, all or none
   | status(set: SetNumber?)  // show the rail, or one set
   | out  // list sets out of weight
   | changes(set: SetNumber, Since)  // show changes since opening
@@ -61,6 +61,10 @@ pub data Allowance {
   up_to: PositiveWeight,  // how much heavier it may be
 }
 
+pub data Trial {
+  is_trial: Bool,  // show what the plan would do, and record nothing
+}
+
 pub data Since {
   show: Name?,  // count from this show's opening night, and not the latest one
 }
@@ -81,8 +85,22 @@ Transfer is cli.Cli {
   from as "FROM", piece as "PIECE", to as "TO", pull as "--pull BRICKS", add as "--add BRICKS"
 }
 
+Trial is cli.Cli { is_trial as "--try" }
 Since is cli.Cli { show as "--show SHOW" }
 Allowance is cli.Cli { heavy as "--heavy", up_to as "--up-to LB" }
+
+// cli.read lets a flag be repeated, and cli.parse any option. In words that they've accepted, each
+// one that starts with two dashes is an option, until `--`. No command has an option with one dash.
+pub fn repeated_option(words: [Str]) -> Text? {
+  var seen = Set<Text>()
+  for word in words {
+    if word == "--" { break }
+    (option, _) = word.cut('=')
+    if option.starts_with("--") and not seen.add(option) { return option }
+  }
+
+  none
+}
 
 // It's none if the command isn't a step, as a question isn't.
 internal fn Command.step(self) -> Step? {
@@ -98,7 +116,7 @@ internal fn Command.step(self) -> Step? {
     :opening(show) => :log(:opening(show))
     :move(Transfer { from, piece, to, pull, add }) =>
       :move(Move { from, piece, to, pulled: pull else 0, added: add else 0 })
-    :plan(_) | :status(_) | :out | :changes(_, _) | :fit(_) | :audit => none
+    :plan(_, _) | :status(_) | :out | :changes(_, _) | :fit(_) | :audit => none
   }
 }
 

@@ -8,7 +8,7 @@ import rigging/changeover { Move, RefusedStep, Step }
 import rigging/history { Discrepancy }
 import rigging/season { Refusal, Season }
 import ./arguments { Bricks, Command, Transfer }
-import ./plans { BadPlan }
+import ./plans { BadPlan, Plan }
 import ./reports
 
 // The first step of a plan that the rules refuse.
@@ -18,14 +18,12 @@ pub data RefusedLine { line: Int, refusal: Refusal }
 pub fn run(folder: Path, command: Command<cli.File>) -> Text
     fails Refusal | RefusedLine | BadPlan | Trouble | Discrepancy {
   // A question never opens the logbook for writing.
-  claim if command is :audit | :status(_) | :out | :changes(_, _) | :fit(_) {
+  claim if is_question(command) {
     logbook.open never called and logbook.open_or_create never called
   }
 
   // A change is confirmed only once it has been recorded.
-  claim if succeeds and command is not :audit | :status(_) | :out | :changes(_, _) | :fit(_) {
-    logbook.Logbook.record returned _
-  }
+  claim if succeeds and not is_question(command) { logbook.Logbook.record returned _ }
 
   // Neither half of a pair is dropped or altered on its way from the command to the logbook.
   claim before logbook.Logbook.record(_, steps, _) {
@@ -60,9 +58,14 @@ pub fn run(folder: Path, command: Command<cli.File>) -> Text
     }
     :fit(weight) => reports.fit(logbook.read(folder), weight)
     :audit => reports.audit(logbook.read(folder))
-    :plan(file) => record_plan(folder, file.path())
+    :plan(file, trial) => run_plan(folder, plans.read(file.path()), trial.is_trial)
     else => record_step(folder, command.step() else panic("every other command is a step"))
   }
+}
+
+spec fn is_question(command: Command<cli.File>) -> Bool {
+  command is :audit | :status(_) | :out | :changes(_, _) | :fit(_)
+    or (command is :plan(_, trial) and trial.is_trial)
 }
 
 fn record_step(folder: Path, step: Step) -> Text {
@@ -74,16 +77,28 @@ fn record_step(folder: Path, step: Step) -> Text {
   }
 }
 
-fn record_plan(folder: Path, file: Path) -> Text {
-  plan = plans.read(file)
-  record(folder, plan.steps, reports.changeover) catch RefusedStep(refused) {
+fn run_plan(folder: Path, plan: Plan, is_trial: Bool) -> Text {
+  {
+    if is_trial { try_plan(folder, plan) } else { record(folder, plan.steps, reports.changeover) }
+  } catch RefusedStep(refused) {
     fail RefusedLine { line: plan.lines[refused.index], refusal: refused.refusal }
   }
 }
 
+fn try_plan(folder: Path, plan: Plan) -> Text {
+  season = if can_start_logbook(plan.steps) {
+    logbook.whole_season(folder)
+  } else {
+    logbook.read(folder)
+  }
+
+  outcome = changeover.outcome(season, plan.steps, Clock.now())
+  reports.trial(outcome, season.entries.size, plan.entry_lines())
+}
+
 // `report` is given the season, and the position of the first new entry.
 fn record<E>(folder: Path, steps: [Step], report: fn(Season, Size) -> Text fails E) -> Text {
-  var book = if steps is [:log(:install(_, _)), ..] {
+  var book = if can_start_logbook(steps) {
     logbook.open_or_create(folder, steps)
   } else {
     logbook.open(folder)
@@ -93,3 +108,5 @@ fn record<E>(folder: Path, steps: [Step], report: fn(Season, Size) -> Text fails
   book.record(steps, Clock.now())
   report(book.season, first)
 }
+
+fn can_start_logbook(steps: [Step]) -> Bool { steps is [:log(:install(_, _)), ..] }

@@ -10,6 +10,13 @@ import ./arguments { StepWords }
 // `lines` has the line of each step, counted from 1.
 pub data Plan { steps: List<Step>, lines: List<Int> }
 
+// The line behind each entry that the plan makes.
+internal fn Plan.entry_lines(self) -> List<Int> {
+  var lines = List<Int>()
+  for index, step in @steps { lines.grow_by(step.entry_count(), @lines[index]) }
+  lines
+}
+
 pub type BadPlan = unreadable(io.Error) | no_steps | bad_line(line: Int, Mistake)
 
 pub type Mistake =
@@ -40,13 +47,14 @@ fn parse(text: Str) -> Plan fails BadPlan {
 fn is_skipped(line: Str) -> Bool { line.trim_chars(spaces).get(0) is none | some('#') }
 
 fn parse_step(line: Str) -> Step fails Mistake {
-  words = split_words(line)
-  given = cli.parse<StepWords>("flyrail", words.map(word => word[..])) catch e {
+  owned = split_words(line)
+  words = owned.map(word => word[..])
+  given = cli.parse<StepWords>("flyrail", words) catch e {
     fail if e.reason is :help { Mistake.not_a_step } else { Mistake.wrong_words(e) }
   }
 
   step = given.command.step() else fail Mistake.not_a_step
-  if repeated_option(words) is some(option) { fail Mistake.given_twice(option) }
+  if arguments.repeated_option(words) is some(option) { fail Mistake.given_twice(option) }
   step
 }
 
@@ -74,17 +82,4 @@ fn rest_of_quoted_word(edit scanner: scan.Scanner) -> Text fails Mistake {
 
   if scanner.peek_byte() is some(next) and not spaces.has(next) { fail Mistake.text_after_quote }
   word
-}
-
-// Unlike cli.read, cli.parse can't be told to refuse these. In words that it has accepted, each one
-// that starts with two dashes is an option, until `--`. No step has an option with one dash.
-fn repeated_option(words: [Text]) -> Text? {
-  var seen = Set<Text>()
-  for word in words {
-    if word == "--" { break }
-    (option, _) = word.cut('=')
-    if option.starts_with("--") and not seen.add(option) { return option }
-  }
-
-  none
 }

@@ -26,6 +26,17 @@ internal fn changeover(season: Season, first: Size) -> Text {
   report + final_states(season, made)
 }
 
+// The same for entries that are only tried, each of which comes from one of `lines`.
+internal fn trial(season: Season, first: Size, lines: [Int]) -> Text {
+  made = season.entries[first..]
+  var report = ""
+  for index, entry in made {
+    report += "line {lines[index]}: {words.event(entry.event)}\n"
+  }
+
+  report + final_states(season, made) + "tried only: nothing was recorded\n"
+}
+
 fn final_states(season: Season, made: [Entry]) -> Text {
   numbers = Set.of(made.filter_map(entry => entry.event.set())).keys().sorted()
   numbers.map(number => state_with_advice(number, season.sets[number])).join("")

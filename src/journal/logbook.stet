@@ -117,8 +117,8 @@ pub fn read(folder: Path) -> Season fails Trouble {
   season
 }
 
-// The season has no entries if there's no log.
-fn whole_season(folder: Path) -> Season fails Trouble {
+// Reads as `read` does, but the season has no entries if there's no log.
+pub fn whole_season(folder: Path) -> Season fails Trouble {
   claim if succeeds {
     any tally.load returned tallied { result.entries.size >= (tallied else 0) }
   }

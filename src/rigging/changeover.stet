@@ -10,12 +10,20 @@ pub type Step = log(Event) | move(Move)
 pub data Move { from: SetNumber, piece: Name, to: SetNumber, pulled: BrickCount, added: BrickCount }
   where from != to
 
+pub fn Step.entry_count(self) -> Size {
+  if self is :move(_) { 2 } else { 1 }
+}
+
 // The first step that the rules refuse, by its index.
 pub data RefusedStep { index: Size, refusal: Refusal }
 
 // The season as the steps would leave it.
 pub fn outcome(season: Season, steps: [Step], at: Moment) -> Season fails RefusedStep {
   claim if succeeds { leads_to(season, steps, at, result) }
+  claim if succeeds {
+    result.entries.size == season.entries.size + steps.sum(step => step.entry_count())
+  }
+
   claim if fails RefusedStep(refused) { stops_at(season, steps, at, refused.index) }
 
   var draft = copy season
