@@ -457,6 +457,69 @@ test "only a plan that begins with install, and is accepted, starts a logbook" w
   })
 }
 
+// Set 3 isn't installed at first. Most of these fit after some others, and not after the rest.
+table Sample | words: Text {
+  install    | "install 3 {hardware}"
+  rerate     | "rerate 2 --rating 150 --capacity 6 --brick 20 --tolerance 5"
+  hang       | "hang 2 wall 60 --add 2"
+  hang_alike | "hang 2 Drop 10"
+  strike     | "strike 2 wall --pull 1"
+  add        | "bricks 1 --add 2"
+  lockout    | "lockout 2 Lear --heavy pipe --up-to 50"
+  release    | "release 2"
+  opening    | "opening Lear"
+  move_over  | "move 1 drop 2 --pull 2 --add 3"
+  move_back  | "move 2 drop 1"
+  move_on    | "move 2 wall 3 --add 1"
+}
+
+type Samples = List<Sample> where 1 <= it.size <= 10
+
+// What a line of a report says, without its entry or line.
+fn unnumbered(line: Str) -> Text {
+  if line.starts_with("entry ") or line.starts_with("line ") {
+    line.cut(':').1 else ""
+  } else {
+    line
+  }
+}
+
+test "a plan does what its steps do one by one, and what --try foretold" (samples: Samples)
+    with scenarios {
+  set_time_limit(120s)
+  sim.set_max_delay(0ms)  // So that every entry has the same time.
+  with_rail(() => {
+    for name in log_files + ["rail.tally"] {
+      write_file("twin/{name}", read_file_bytes("book/{name}") else panic("it has been written"))
+    }
+
+    // The plan keeps the steps that the twin accepts. One that it refuses is tried as a last step.
+    var plan = "", entries = List<Text>()
+    for sample in samples {
+      alone = run_command("twin {sample.words}")
+      if alone.exit_code == 0 {
+        plan += "{sample.words}\n"
+        for line in alone.stdout.lines() {
+          if line.starts_with("entry ") { entries.push(line) }
+        }
+      } else {
+        reason = alone.stderr.trim_prefix("flyrail: ").trim()
+        expect_failed_plan(plan + sample.words, 1, "line {plan.count("\n") + 1}: {reason}")
+      }
+    }
+
+    if plan.is_empty() { return }
+    write_file("plan.txt", plan)
+    foretold = printed("plan plan.txt --try").map(line => unnumbered(line))
+    report = printed("plan plan.txt")
+    expect foretold == report.map(line => unnumbered(line)) + ["tried only: nothing was recorded"]
+    expect report[..entries.size] == entries
+    for question in ["audit", "status 1", "status 2"] {
+      expect run_command("book {question}") == run_command("twin {question}")
+    }
+  })
+}
+
 test "only installing a set starts a logbook" with scenarios {
   with_rail(() => {
     message = "flyrail: there's no logbook in boko. Installing a set starts one\n"
@@ -780,6 +843,27 @@ test "whatever fails, the first entry is there whole or there's no logbook" with
   })
 }
 
+const changeover = "install 3 {hardware}\nmove 1 drop 3 --pull 4 --add 4\nopening Lear\n"
+
+test "whatever fails, a plan is there whole or not at all" with scenarios {
+  set_time_limit(120s)
+
+  // The longer one spans many blocks of the disk, and makes a checkpoint due.
+  (more, replaced): (Text, List<Text>) =
+    each(("", []), ("hang 1 {long_name} 5\nbricks 2 --add 1", ["book/rail.0"]))
+  with_rail(() => {
+    write_file("plan.txt", changeover + more)
+    check_all_or_nothing("book plan plan.txt", reads: reads, ignored_files: may_lag + replaced)
+  })
+}
+
+test "whatever fails, a first plan is there whole or there's no logbook" with scenarios {
+  scenarios.run(main, autostart: false, () => {
+    write_file("plan.txt", "install 1 {hardware}\nhang 1 drop 100 --add 4\nopening Lear")
+    check_all_or_nothing("book plan plan.txt", reads: reads, ignored_files: may_lag)
+  })
+}
+
 const may_be_lost =
   "flyrail: a restart may lose what follows entry 3, until a change is confirmed\n"
 
@@ -1000,6 +1084,19 @@ test "two commands at once act as if one ran after the other" with scenarios {
   // A command gives up if the other stays paused with the log open for the whole of its wait.
   with_rail(() => {
     check_concurrent(first.command, second.command, reads: ["book status"], busy: ["is busy"])
+  })
+}
+
+test "no question sees part of a plan, and no entry comes between its own" with scenarios {
+  set_time_limit(120s)
+  sim.set_max_delay(0ms)  // So that every entry has the same time.
+  plan = "book plan plan.txt"
+  other =
+    each("book audit", "book plan plan.txt --try", "book move 1 drop 2", "book opening Hamlet")
+  (first, second) = each((plan, other), (other, plan))
+  with_rail(() => {
+    write_file("plan.txt", changeover)
+    check_concurrent(first, second, reads: ["book changes 1 --show Lear"], busy: ["is busy"])
   })
 }
 
