@@ -311,6 +311,10 @@ test "a name is refused just while one alike is in use, and the refusal gives th
 
   // The shows that have opened, and then the pieces on each pipe.
   var in_use: List<List<Spelling>> = [[], [], []]
+
+  // Each step is also tried as the end of one changeover, after all those that were accepted.
+  start = copy book.season
+  var accepted = List<Step>()
   for (naming, name) in namings {
     (place, event): (Int, Event) = match naming {
       :opening => (0, :opening(name.text))
@@ -328,7 +332,14 @@ test "a name is refused just while one alike is in use, and the refusal gives th
     var refusal: Refusal? = none
     book.record_one(logged(event)) catch Refusal(given) { refusal = given }
     expect refusal == expected
+
+    var in_changeover: Refusal? = none
+    steps = accepted + [:log(event)]
+    _ = changeover.outcome(start, steps, Clock.now()) catch e { in_changeover = e.refusal }
+    expect in_changeover == expected
+
     if refusal is not none { continue }
+    accepted = steps
     if naming is :strike(_) {
       in_use[place].retain(other => other != name)
     } else {

@@ -2,6 +2,7 @@
 pub module
 
 import ./measures { BrickCount, Name, SetNumber }
+import ./names
 import ./season { Entry, Event, Refusal, Season }
 
 pub type Step = log(Event) | move(Move)
@@ -26,28 +27,30 @@ pub fn outcome(season: Season, steps: [Step], at: Moment) -> Season fails Refuse
 
   claim if fails RefusedStep(refused) { stops_at(season, steps, at, refused.index) }
 
-  var draft = copy season
+  var draft = Draft { season, names: names.Index.new() }
   for index, step in steps {
-    take_step(edit draft, step, at) catch refusal { fail RefusedStep { index, refusal } }
+    draft.take_step(step, at) catch refusal { fail RefusedStep { index, refusal } }
   }
 
-  draft
+  take draft.season
 }
 
-fn take_step(edit draft: Season, step: Step, at: Moment) fails Refusal {
+type Draft { season: Season, names: names.Index }
+
+fn Draft.take_step(edit self, step: Step, at: Moment) fails Refusal {
   match step {
-    :log(event) => add(edit draft, Entry { at, event })
+    :log(event) => @add(Entry { at, event })
     :move(Move { from, piece, to, pulled, added }) => {
-      weight = draft.set(from).pieces.get(piece) else fail Refusal.by_set(from, :not_hung(piece))
-      add(edit draft, Entry { at, event: :change(from, :strike(piece, -pulled)) })
-      add(edit draft, Entry { at, event: :change(to, :hang(piece, weight, added)) })
+      weight = @season.set(from).pieces.get(piece) else fail Refusal.by_set(from, :not_hung(piece))
+      @add(Entry { at, event: :change(from, :strike(piece, -pulled)) })
+      @add(Entry { at, event: :change(to, :hang(piece, weight, added)) })
     }
   }
 }
 
-fn add(edit draft: Season, entry: Entry) fails Refusal {
-  draft.check_name_is_free(entry.event)
-  draft.apply(entry)
+fn Draft.add(edit self, entry: Entry) fails Refusal {
+  @names.reserve(@season, entry.event)
+  @season.apply(entry)
 }
 
 // Steps that the rules have accepted, and that the season doesn't show yet. Whoever holds one has

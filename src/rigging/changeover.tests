@@ -35,3 +35,22 @@ test "each step is judged on the rail as the steps before it leave it" {
     refusal: :by_set(1, :too_few_bricks(1)),
   }
 }
+
+test "a name is free again once its piece is struck, unless an old one alike is still there" {
+  var season = with_one_set()
+  for piece in ["drop", "Drop"] {
+    season.apply(Entry { at, event: :change(1, :hang(piece, 5, 0)) })
+  }
+
+  steps: List<Step> = [
+    :log(:change(1, :hang("leko", 5, 0))),
+    :log(:change(1, :strike("leko", 0))),
+    :log(:change(1, :hang("Leko", 5, 0))),
+    :log(:change(1, :strike("drop", 0))),
+    hang_drop,
+  ]
+  expect outcome(season, steps, at) fails RefusedStep {
+    index: 4,
+    refusal: :by_set(1, :already_hung("Drop")),
+  }
+}

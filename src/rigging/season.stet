@@ -2,7 +2,6 @@
 pub module
 
 import bytes { Bytes }
-import unicode
 import ./lineset { Change, Lineset, is_whole }
 import ./measures { Limits, Name, SetNumber, are_alike }
 
@@ -42,36 +41,8 @@ pub fn Season.set(self, number: SetNumber) -> read Lineset fails Refusal {
   @sets.get(number) else fail Refusal.no_such_set(number)
 }
 
-// Refuses a name that's alike to one in use. This is for new entries only, and isn't part of
-// `apply`, since a logbook may already have two names alike, and still has to replay and audit.
-pub fn Season.check_name_is_free(self, event: Event) fails Refusal {
-  claim fails == @would_repeat_a_name(event)
-
-  match event {
-    :opening(show) => if spelling_among(@shows(), show) is some(opened) {
-      fail Refusal.already_opened(opened)
-    }
-    :change(number, :hang(piece, _, _)) => {
-      set = @sets.get(number) else return
-      if spelling_among(set.pieces.keys(), piece) is some(hung) {
-        fail Refusal.by_set(number, :already_hung(hung))
-      }
-    }
-    else => {}
-  }
-}
-
-fn Season.shows(self) -> List<Name> {
-  @entries.filter_map(entry => if entry.event is :opening(show) { show } else { none })
-}
-
-// If several names are alike, it's the one that was typed, or else the first in a sorted list.
-fn spelling_among(names: [Name], typed: Name) -> Name? {
-  claim if result is some(name) { names.has(name) and are_alike(name, typed) }
-
-  key = unicode.name_key(typed)
-  alike = names.filter(name => unicode.name_key(name) == key)
-  if alike.has(typed) { typed } else { alike.min() }
+pub fn Season.has_opened(self, show: Name) -> Bool {
+  @entries.any(past => past.event == :opening(show))
 }
 
 // Checks the entry against the rules, and makes all of its change or none.
@@ -90,9 +61,7 @@ pub fn Season.apply(edit self, entry: Entry) fails Refusal {
     }
 
     // A second opening would hide all that had changed since the first.
-    :opening(show) => if @entries.any(past => past.event == :opening(show)) {
-      fail Refusal.already_opened(show)
-    }
+    :opening(show) => if @has_opened(show) { fail Refusal.already_opened(show) }
   }
 
   @entries.push(entry)

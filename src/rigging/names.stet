@@ -1,0 +1,84 @@
+// The rule against names alike. It's for new entries only, and isn't part of Season.apply, since a
+// logbook may already have two names alike, and still has to replay and audit.
+import unicode
+import ./measures { Name, SetNumber, are_alike }
+import ./season { Event, Refusal, Season }
+
+// Where no two names may be alike.
+internal type Place = shows | pipe(SetNumber)
+
+// The spellings that each place has had, by their key, so that a long plan folds each name only
+// once. A place is listed when it's first asked about, and a struck piece stays listed.
+internal type Index { places: Set<Place>, spellings: Map<(Place, Text), List<Name>> }
+
+internal fn Index.new() -> Index { Index { places: Set(), spellings: Map() } }
+
+// Refuses the event if its name is alike to one in use, and otherwise lists that name.
+internal fn Index.reserve(edit self, season: Season, event: Event) fails Refusal {
+  proved require @covers(season)
+  claim fails == season.would_repeat_a_name(event)
+  claim @covers(season)
+  claim if succeeds and new_name(event) is some((place, name)) { @lists(place, name) }
+
+  (place, typed) = new_name(event) else return
+  if @places.add(place) {
+    for name in names_in_use(season, place) { @list(place, name) }
+  }
+
+  @list(place, typed)
+  listed = @spellings[(place, unicode.name_key(typed))]
+  taken = spelling_among(listed.filter(name => is_in_use(season, place, name)), typed) else return
+  fail match place {
+    :shows => Refusal.already_opened(taken)
+    :pipe(number) => Refusal.by_set(number, :already_hung(taken))
+  }
+}
+
+fn Index.list(edit self, place: Place, name: Name) {
+  _ = @spellings.get_or_insert((place, unicode.name_key(name)), []).push_unique(name)
+}
+
+internal fn new_name(event: Event) -> (Place, Name)? {
+  match event {
+    :opening(show) => (:shows, show)
+    :change(number, :hang(piece, _, _)) => (:pipe(number), piece)
+    else => none
+  }
+}
+
+fn names_in_use(season: Season, place: Place) -> List<Name> {
+  match place {
+    :shows =>
+      season.entries.filter_map(entry => if entry.event is :opening(show) { show } else { none })
+    :pipe(number) => if season.sets.get(number) is some(set) { set.pieces.keys() } else { [] }
+  }
+}
+
+fn is_in_use(season: Season, place: Place, name: Name) -> Bool {
+  match place {
+    :shows => season.has_opened(name)
+    :pipe(number) => season.sets.get(number) is some(set) and set.pieces.has(name)
+  }
+}
+
+// If several names are alike, it's the one that was typed, or else the first in a sorted list.
+fn spelling_among(names: [Name], typed: Name) -> Name? {
+  claim if result is some(name) { names.has(name) and are_alike(name, typed) }
+
+  key = unicode.name_key(typed)
+  alike = names.filter(name => unicode.name_key(name) == key)
+  if alike.has(typed) { typed } else { alike.min() }
+}
+
+// Every name that's in use, in a place that's listed, is listed under its key.
+internal spec fn Index.covers(self, season: Season) -> Bool {
+  every place in @places {
+    every name: Name {
+      if is_in_use(season, place, name) { @lists(place, name) }
+    }
+  }
+}
+
+internal spec fn Index.lists(self, place: Place, name: Name) -> Bool {
+  @spellings.get((place, unicode.name_key(name))) is some(names) and names.has(name)
+}
