@@ -53,44 +53,55 @@ pub fn Lineset.after(self, change: Change) -> Lineset fails Refusal {
   claim succeeds == @allows(change)
   claim if succeeds { is_whole(change, self, result) }
 
+  var set = copy self
+  set.apply(change)
+  set
+}
+
+// Makes the whole change or none of it. It's made in place, since a plan may bring thousands.
+pub fn Lineset.apply(edit self, change: Change) fails Refusal {
+  claim succeeds == (old self).allows(change)
+  claim if succeeds { is_whole(change, old self, self) } else { identical(self, old self) }
+
   match change {
-    :hang(piece, weight, bricks) => @hung(piece, weight, bricks)
-    :strike(piece, bricks) => @struck(piece, bricks)
-    :reweight(bricks) => Lineset { ..self, bricks: @bricks_after(bricks) }
-    :rerate(limits) => @rerated(limits)
-    :lock_out(lockout) => @locked_out(lockout)
-    :release => @released()
+    :hang(piece, weight, bricks) => @hang(piece, weight, bricks)
+    :strike(piece, bricks) => @strike(piece, bricks)
+    :reweight(bricks) => @bricks = @bricks_after(bricks)
+    :rerate(limits) => @rerate(limits)
+    :lock_out(lockout) => @lock_out(lockout)
+    :release => @release()
   }
 }
 
-fn Lineset.hung(self, piece: Name, weight: PositiveWeight, bricks: Int) -> Lineset {
+fn Lineset.hang(edit self, piece: Name, weight: PositiveWeight, bricks: Int) {
   if @pieces.has(piece) { fail Refusal.already_hung(piece) }
   if weight > @limits.rating - @load { fail Refusal.over_rating(@load, @limits.rating) }
-  var pieces = @pieces
-  pieces[piece] = weight
-  Lineset { ..self, pieces, load: @load + weight, bricks: @bricks_after(bricks) }
+  @bricks = @bricks_after(bricks)
+  @pieces[piece] = weight
+  @load += weight
 }
 
-fn Lineset.struck(self, piece: Name, bricks: Int) -> Lineset {
-  var pieces = @pieces
-  weight = pieces.swap_remove(piece) else fail Refusal.not_hung(piece)
-  Lineset { ..self, pieces, load: @load - weight, bricks: @bricks_after(bricks) }
+fn Lineset.strike(edit self, piece: Name, bricks: Int) {
+  weight = @pieces.get(piece) else fail Refusal.not_hung(piece)
+  @bricks = @bricks_after(bricks)
+  @load -= weight
+  _ = @pieces.swap_remove(piece)
 }
 
-fn Lineset.rerated(self, limits: Limits) -> Lineset {
+fn Lineset.rerate(edit self, limits: Limits) {
   if @load > limits.rating { fail Refusal.over_rating(@load, limits.rating) }
   if @bricks > limits.capacity { fail Refusal.over_capacity(@bricks, limits.capacity) }
-  Lineset { ..self, limits }
+  @limits = limits
 }
 
-fn Lineset.locked_out(self, lockout: Lockout) -> Lineset {
+fn Lineset.lock_out(edit self, lockout: Lockout) {
   if @lockout is some(standing) { fail Refusal.already_locked_out(standing.show) }
-  Lineset { ..self, lockout }
+  @lockout = lockout
 }
 
-fn Lineset.released(self) -> Lineset {
+fn Lineset.release(edit self) {
   if @lockout is none { fail Refusal.not_locked_out }
-  Lineset { ..self, lockout: none }
+  @lockout = none
 }
 
 fn Lineset.bricks_after(self, added: Int) -> BrickCount {

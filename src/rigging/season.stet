@@ -56,8 +56,8 @@ pub fn Season.apply(edit self, entry: Entry) fails Refusal {
       @sets[number] = Lineset.new(limits)
     }
     :change(number, change) => {
-      set = @set(number)
-      @sets[number] = set.after(change) catch reason { fail Refusal.by_set(number, reason) }
+      edit set = @sets.get(number) else fail Refusal.no_such_set(number)
+      set.apply(change) catch reason { fail Refusal.by_set(number, reason) }
     }
 
     // A second opening would hide all that had changed since the first.
