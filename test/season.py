@@ -2,6 +2,7 @@
 """Logs a long season on a large rail through the built program, $PROGRAM, killing it now and then.
 
 Each answer is compared with a plain model of the spec's rules, which counts in tenths of a pound.
+Some of it is logged by plans, the longest of which has 10,000 steps.
 An argument sets the number of steps.
 """
 import copy
@@ -92,11 +93,15 @@ def random_limits():
     return limits, ["--capacity", limits["capacity"], *weights]
 
 
+def random_piece():
+    return rng.choice(["border", "drop", "Drop", "leko", '6" wall', "cafe", "caf\u00e9", "CAFE\u0301"])
+
+
 def random_change(number, before):
     """Returns a command, and the set as it would leave it, or None if it has to be refused."""
     after = copy.deepcopy(before)
     kind = rng.choice(["hang", "hang", "strike", "strike", "bricks", "lockout", "release", "rerate"])
-    piece = rng.choice(["border", "drop", "Drop", "leko", "wall", "cafe", "caf\u00e9", "CAFE\u0301"])
+    piece = random_piece()
     if kind == "lockout":
         heavy, up_to = after["lockout"] = (rng.choice(["pipe", "arbor"]), rng.randint(1, 1500))
         words = [kind, number, "Hamlet", "--heavy", heavy, "--up-to", pounds(up_to)]
@@ -157,6 +162,69 @@ def install():
     entries.append((number, rail[number]))
 
 
+def random_step(sets):
+    """Returns a plan's step, and each of its entries as a set and how it's left, or None if it's refused."""
+    number, other = rng.sample(sorted(sets), 2)
+    if rng.random() < 0.7:
+        words, after = random_change(number, sets[number])
+        return words, after and [(number, after)]
+
+    piece, pulled, added = random_piece(), rng.randint(0, 5), rng.randint(0, 5)
+    words = ["move", number, piece, other, "--pull", pulled, "--add", added]
+    source, target = copy.deepcopy((sets[number], sets[other]))
+    if piece not in source["pieces"] or name_key(piece) in map(name_key, target["pieces"]):
+        return words, None
+    target["pieces"][piece] = source["pieces"].pop(piece)
+    source["bricks"] -= pulled
+    target["bricks"] += added
+    return words, [(number, source), (other, target)] if is_within_limits(source) and is_within_limits(target) else None
+
+
+def write_plan(steps):
+    with open("plan.txt", "w", encoding="utf-8") as file:
+        for words in steps:
+            print(*('"' + str(word).replace('"', '""') + '"' for word in words), file=file)
+
+
+def final_lines(made):
+    for number, lineset in sorted(dict(made).items()):
+        yield f"set {number}: {state(lineset)}"
+        if verdict(lineset) == "OUT OF WEIGHT" and not lineset["lockout"]:
+            how = advice(lineset, 0)
+            yield f"  to put it in weight, {how}" if how else "  no count of bricks would put it in weight"
+
+
+def log_plan(size):
+    """Logs a plan with this many steps, after trying it, and one that goes on to a refusal."""
+    sets, steps, made, lines, refused = dict(rail), [], [], [], None
+    while len(steps) < size:
+        words, outcome = random_step(sets)
+        if outcome is None:
+            refused = (len(steps), words)
+            continue
+        steps.append(words)
+        sets.update(outcome)
+        made += outcome
+        lines += [len(steps)] * len(outcome)
+
+    if refused:
+        index, words = refused
+        write_plan(steps[:index] + [words] + steps[index:])
+        result = run("plan", "plan.txt")
+        assert (result.returncode, result.stdout) == (1, "") and f"line {index + 1}: " in result.stderr, result
+
+    write_plan(steps)
+    foretold, report = printed("plan", "plan.txt", "--try"), printed("plan", "plan.txt")
+    for at, (number, _) in enumerate(made):
+        label, event = report[at].split(": ", 1)
+        assert label == f"entry {len(entries) + at + 1}" and event.startswith(f"set {number}: "), report[at]
+        assert foretold[at] == f"line {lines[at]}: {event}", foretold[at]
+    assert report[len(made):] == list(final_lines(made))
+    assert foretold[len(made):] == [*final_lines(made), "tried only: nothing was recorded"]
+    rail.update(made)
+    entries.extend(made)
+
+
 for _ in range(SETS):
     install()
 
@@ -167,6 +235,9 @@ for step in range(STEPS):
         entries.append((None, None))
         openings[show] = (len(entries), dict(rail))
         install()
+
+    if step % 50 == 25:
+        log_plan(rng.randint(1, 100))
 
     number = rng.randint(1, len(rail))
     words, after = random_change(number, rail[number])
@@ -183,6 +254,8 @@ for step in range(STEPS):
         duration = time.monotonic() - started
     rail[number] = after
     entries.append((number, after))
+
+log_plan(10_000)
 
 for number, lineset in rail.items():
     assert is_shown(number, lineset), number
