@@ -16,10 +16,8 @@ Record is Bytes { is_saved = true }
 internal fn replay(edit season: Season, saved: [u8]) -> Bool {
   record = bytes.try_decode<Record>(saved) else return false
   match record {
-    :entry(entry) => season.apply(entry) catch _ { return false }
-    :entries(entries) => for entry in entries {
-      season.apply(entry) catch _ { return false }
-    }
+    :entry(entry) => season.apply_all([entry]) catch _ { return false }
+    :entries(entries) => season.apply_all(entries) catch _ { return false }
     :checkpoint(restored) => {
       if not season.entries.is_empty() { return false }
       season = restored
@@ -80,6 +78,7 @@ pub fn restarts_lose_nothing(turns: [Turn]) -> ProofOnly<Bool> {
           return proof_only(false)
         }
 
+        prove confirmed.entries + pending.entries() == pending.outcome.entries
         saved = encode_entries(pending.entries())
         pending.commit(edit confirmed)
         if not replay(edit restarted, saved) { return proof_only(false) }

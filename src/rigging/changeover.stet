@@ -1,6 +1,7 @@
 // Steps that join the season together or not at all. Most commands are a changeover of one step.
 pub module
 
+import ./ledger
 import ./measures { BrickCount, Name, SetNumber }
 import ./names
 import ./season { Entry, Event, Refusal, Season }
@@ -25,10 +26,31 @@ pub fn outcome(season: Season, steps: [Step], at: Moment) -> Season fails Refuse
     result.entries.size == season.entries.size + steps.sum(step => step.entry_count())
   }
 
+  claim if succeeds { is_replay_of(season, result) }
+
+  // The outcome follows from the entries alone, and no changeover makes a season fail its audit.
+  claim if ledger.adds_up(season) {
+    match ledger.after_steps(season.entries, steps, at) {
+      some(entries) => succeeds and result.entries == entries and ledger.adds_up(result)
+      none => fails
+    }
+  }
+
   claim if fails RefusedStep(refused) { stops_at(season, steps, at, refused.index) }
 
   var draft = Draft { season, names: names.Index.new() }
   for index, step in steps {
+    invariant leads_to(season, steps[..index], at, draft.season)
+    invariant is_replay_of(season, draft.season)
+    invariant if ledger.adds_up(season) {
+      ledger.adds_up(draft.season)
+        and ledger.after_steps(season.entries, steps[..index], at) == draft.season.entries
+    }
+
+    invariant draft.season.entries.size
+      == season.entries.size + steps[..index].sum(done => done.entry_count())
+
+    proof ledger.start_is_accepted(season.entries, steps, at, index + 1)
     draft.take_step(step, at) catch refusal { fail RefusedStep { index, refusal } }
   }
 
@@ -36,8 +58,22 @@ pub fn outcome(season: Season, steps: [Step], at: Moment) -> Season fails Refuse
 }
 
 type Draft { season: Season, names: names.Index }
+  claim @names.covers(@season)
 
 fn Draft.take_step(edit self, step: Step, at: Moment) fails Refusal {
+  claim succeeds == accepts(old @season, step)
+  claim if succeeds { is_taken(old @season, step, at, @season) }
+  claim if ledger.adds_up(old @season) {
+    match ledger.after_step((old @season).entries, step, at) {
+      some(entries) => succeeds and @season.entries == entries and ledger.adds_up(@season)
+      none => fails
+    }
+  }
+
+  claim every start: Season {
+    if succeeds and is_replay_of(start, old @season) { is_replay_of(start, @season) }
+  }
+
   match step {
     :log(event) => @add(Entry { at, event })
     :move(Move { from, piece, to, pulled, added }) => {
@@ -49,8 +85,29 @@ fn Draft.take_step(edit self, step: Step, at: Moment) fails Refusal {
 }
 
 fn Draft.add(edit self, entry: Entry) fails Refusal {
+  claim succeeds == is_acceptable(old @season, entry.event)
+  claim if succeeds { season.follows(old @season, entry, @season) }
+  claim if ledger.adds_up(old @season) {
+    match ledger.after_entry((old @season).entries, entry) {
+      some(entries) => succeeds and @season.entries == entries and ledger.adds_up(@season)
+      none => fails
+    }
+  }
+
+  claim every start: Season {
+    if succeeds and is_replay_of(start, old @season) { is_replay_of(start, @season) }
+  }
+
+  spec was = @season
+  proof if ledger.adds_up(was) { ledger.accepts_what_is_new(was, entry) }
   @names.reserve(@season, entry.event)
   @season.apply(entry)
+  proof if ledger.adds_up(was) { ledger.still_adds_up(was, entry, @season) }
+  prove every start: Season {
+    if is_replay_of(start, was) { is_replay_of(start, @season) }
+  } by {
+    still_a_replay(start, was, entry, @season)
+  }
 }
 
 // Steps that the rules have accepted, and that the season doesn't show yet. Whoever holds one has
@@ -90,6 +147,21 @@ pub spec fn stops_at(was: Season, steps: [Step], at: Moment, index: Int) -> Bool
   0 <= index < steps.size and any before: Season {
     leads_to(was, steps[..index], at, before) and not accepts(before, steps[index])
   }
+}
+
+// Replaying the entries that `now` has beyond those of `was` gives that very season.
+pub spec fn is_replay_of(was: Season, now: Season) -> Bool {
+  opaque
+  was.entries.is_prefix_of(now.entries)
+    and identical(season.replayed(was, now.entries[was.entries.size..]), some(now))
+}
+
+proof fn still_a_replay(start: Season, was: Season, entry: Entry, now: Season) {
+  require is_replay_of(start, was), identical(was.with_entry(entry), some(now))
+  require now.entries == was.entries + [entry]
+  claim is_replay_of(start, now)
+
+  prove now.entries[start.entries.size..] == was.entries[start.entries.size..] + [entry]
 }
 
 spec fn accepts(season: Season, step: Step) -> Bool {

@@ -2,8 +2,9 @@
 // checks the code that replays a season, so it must never call that code.
 pub module
 
+import ./changeover { Step }
 import ./lineset { Change, Lineset, Lockout }
-import ./measures { Limits, Name, PositiveWeight, SetNumber }
+import ./measures { Limits, Name, PositiveWeight, SetNumber, are_alike }
 import ./season { Entry, Event, Season }
 
 // One set's account. The load is in tenths of a pound.
@@ -84,6 +85,40 @@ spec fn is_within_limits(set: Account) -> Bool {
   0 <= set.bricks <= set.limits.capacity and set.load <= set.limits.rating.units
 }
 
+// The entries that there are once the steps have been given one by one, or none if one is refused.
+pub spec fn after_steps(entries: [Entry], steps: [Step], at: Moment) -> [Entry]? {
+  last = steps.last() else return entries
+  after_step(try after_steps(entries, steps[..steps.size - 1], at), last, at)
+}
+
+pub spec fn after_step(entries: [Entry], step: Step, at: Moment) -> [Entry]? {
+  match step {
+    :log(event) => after_entry(entries, Entry { at, event })
+    :move(move) => {
+      weight = try (try account(entries, move.from)).pieces.get(move.piece)
+      strike = Entry { at, event: :change(move.from, :strike(move.piece, -move.pulled)) }
+      hang = Entry { at, event: :change(move.to, :hang(move.piece, weight, move.added)) }
+      after_entry(try after_entry(entries, strike), hang)
+    }
+  }
+}
+
+pub spec fn after_entry(entries: [Entry], entry: Entry) -> [Entry]? {
+  if not may_follow(entries, entry.event) or repeats_a_name(entries, entry.event) { return none }
+  entries + [entry]
+}
+
+spec fn repeats_a_name(earlier: [Entry], event: Event) -> Bool {
+  match event {
+    :opening(show) => any past in earlier {
+      past.event is :opening(opened) and are_alike(opened, show)
+    }
+    :change(number, :hang(piece, _, _)) => account(earlier, number) is some(was)
+      and any hung: Name { was.pieces.has(hung) and are_alike(hung, piece) }
+    else => false
+  }
+}
+
 // The set is just as its account has it, or else there's neither.
 pub spec fn matches(set: Lineset?, expected: Account?) -> Bool {
   some(due) = expected else return set is none
@@ -108,6 +143,16 @@ pub proof fn accepts_what_is_lawful(season: Season, entry: Entry) {
   claim season.allows(entry.event) == is_lawful(season.entries + [entry])
 }
 
+// A new entry also has to keep the rule against names alike.
+pub proof fn accepts_what_is_new(season: Season, entry: Entry) {
+  require adds_up(season)
+  claim (season.allows(entry.event) and not season.would_repeat_a_name(entry.event))
+    == (after_entry(season.entries, entry) is not none)
+
+  accepts_what_is_lawful(season, entry)
+  prove season.would_repeat_a_name(entry.event) == repeats_a_name(season.entries, entry.event)
+}
+
 // No accepted entry makes a season fail its audit.
 pub proof fn still_adds_up(was: Season, entry: Entry, now: Season) {
   require adds_up(was), was.allows(entry.event), season.follows(was, entry, now)
@@ -119,6 +164,13 @@ pub proof fn still_adds_up(was: Season, entry: Entry, now: Season) {
 pub proof fn start_is_lawful(entries: [Entry], count: Int) {
   require 0 <= count <= entries.size
   claim if is_lawful(entries) { is_lawful(entries[..count]) }
+}
+
+pub proof fn start_is_accepted(entries: [Entry], steps: [Step], at: Moment, count: Int) {
+  require 0 <= count <= steps.size
+  claim if after_steps(entries, steps, at) is not none {
+    after_steps(entries, steps[..count], at) is not none
+  }
 }
 
 pub proof fn only_one_rail_adds_up(known: Season, other: Season) {

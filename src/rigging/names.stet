@@ -21,20 +21,61 @@ internal fn Index.reserve(edit self, season: Season, event: Event) fails Refusal
   claim if succeeds and new_name(event) is some((place, name)) { @lists(place, name) }
 
   (place, typed) = new_name(event) else return
-  if @places.add(place) {
-    for name in names_in_use(season, place) { @list(place, name) }
+  @list_place(season, place)
+  @list(place, typed)
+  prove if place is :shows {
+    every past in season.entries {
+      if past.event is :opening(opened) { is_in_use(season, place, opened) }
+    }
   }
 
-  @list(place, typed)
-  listed = @spellings[(place, unicode.name_key(typed))]
-  taken = spelling_among(listed.filter(name => is_in_use(season, place, name)), typed) else return
+  prove if place is :pipe(number) and season.sets.get(number) is some(set) {
+    every hung, _ in set.pieces { is_in_use(season, place, hung) }
+  }
+
+  taken = @spelling_in_use(season, place, typed) else return
   fail match place {
     :shows => Refusal.already_opened(taken)
     :pipe(number) => Refusal.by_set(number, :already_hung(taken))
   }
 }
 
+fn Index.list_place(edit self, season: Season, place: Place) {
+  proved require @covers(season)
+  claim @covers(season) and @places.has(place)
+
+  if @places.has(place) { return }
+  names = names_in_use(season, place)
+  for position, name in names {
+    invariant @covers(season) and every done in names[..position] { @lists(place, done) }
+
+    @list(place, name)
+  }
+
+  _ = @places.add(place)
+}
+
+fn Index.spelling_in_use(self, season: Season, place: Place, typed: Name) -> Name? {
+  proved require @covers(season) and @places.has(place)
+  claim if result is some(name) { is_in_use(season, place, name) and are_alike(name, typed) }
+  claim if result is none {
+    every name: Name {
+      not (is_in_use(season, place, name) and are_alike(name, typed))
+    }
+  }
+
+  listed = try @spellings.get((place, unicode.name_key(typed)))
+  spelling_among(listed.filter(name => is_in_use(season, place, name)), typed)
+}
+
 fn Index.list(edit self, place: Place, name: Name) {
+  claim @lists(place, name) and identical(@places, old @places)
+  claim every other: Place {
+    every known: Name {
+      if (old self).lists(other, known) { @lists(other, known) }
+    }
+  }
+
   _ = @spellings.get_or_insert((place, unicode.name_key(name)), []).push_unique(name)
 }
 
@@ -47,6 +88,10 @@ internal fn new_name(event: Event) -> (Place, Name)? {
 }
 
 fn names_in_use(season: Season, place: Place) -> List<Name> {
+  claim every name: Name {
+    if is_in_use(season, place, name) { result.has(name) }
+  }
+
   match place {
     :shows =>
       season.entries.filter_map(entry => if entry.event is :opening(show) { show } else { none })
@@ -64,6 +109,9 @@ fn is_in_use(season: Season, place: Place, name: Name) -> Bool {
 // If several names are alike, it's the one that was typed, or else the first in a sorted list.
 fn spelling_among(names: [Name], typed: Name) -> Name? {
   claim if result is some(name) { names.has(name) and are_alike(name, typed) }
+  claim if result is none {
+    every name in names { not are_alike(name, typed) }
+  }
 
   key = unicode.name_key(typed)
   alike = names.filter(name => unicode.name_key(name) == key)

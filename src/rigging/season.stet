@@ -2,6 +2,7 @@
 pub module
 
 import bytes { Bytes }
+import ./ledger
 import ./lineset { Change, Lineset, is_whole }
 import ./measures { Limits, Name, SetNumber, are_alike }
 
@@ -65,6 +66,47 @@ pub fn Season.apply(edit self, entry: Entry) fails Refusal {
   }
 
   @entries.push(entry)
+}
+
+// Applies entries that are read back from the journal. If one is refused, those before it stay.
+pub fn Season.apply_all(edit self, entries: [Entry]) fails Refusal {
+  claim if replayed(old self, entries) is some(now) { succeeds and identical(self, now) }
+  claim if ledger.adds_up(old self) and ledger.is_lawful(old @entries + entries) {
+    succeeds and ledger.adds_up(self) and @entries == old @entries + entries
+  }
+
+  spec start = self
+  for position, entry in entries {
+    invariant identical(replayed(start, entries[..position]), some(self))
+    invariant @entries == start.entries + entries[..position]
+    invariant if ledger.adds_up(start) { ledger.adds_up(self) }
+
+    proof start_is_replayed(start, entries, position + 1)
+    proof ledger.start_is_lawful(start.entries + entries, start.entries.size + position + 1)
+    prove @entries + [entry] == (start.entries + entries)[..start.entries.size + position + 1]
+    spec was = self
+    proof if ledger.adds_up(start) { ledger.accepts_what_is_lawful(was, entry) }
+    @apply(entry)
+    proof if ledger.adds_up(start) { ledger.still_adds_up(was, entry, self) }
+  }
+}
+
+// The very season that applying each entry gives, or none if one is refused.
+pub spec fn replayed(was: Season, entries: [Entry]) -> Season? {
+  last = entries.last() else return was
+  (try replayed(was, entries[..entries.size - 1])).with_entry(last)
+}
+
+// A claim can call this, as it can't `apply`.
+pub fn Season.with_entry(self, entry: Entry) -> Season? {
+  var season = copy self
+  season.apply(entry) catch _ { return none }
+  season
+}
+
+proof fn start_is_replayed(was: Season, entries: [Entry], count: Int) {
+  require 0 <= count <= entries.size
+  claim if replayed(was, entries) is not none { replayed(was, entries[..count]) is not none }
 }
 
 pub spec fn Season.allows(self, event: Event) -> Bool {
