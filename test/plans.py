@@ -23,17 +23,18 @@ def write_plan(steps):
         file.write("\n".join(steps))
 
 
-def log_plan(book, steps, entries):
+def log_plan(book, steps, sets, entries):
     write_plan(steps)
-    assert printed(book, "plan", "plan.txt")[len(steps) - 1].startswith("entry ")
+    report = printed(book, "plan", "plan.txt")
+    assert [line.split(":")[0] for line in report if line.startswith("set ")] == [f"set {number}" for number in sets]
     assert f"replayed {entries:,} entries, and the result matches the rail on record:" in printed(book, "audit")
 
 
 names = [f'"Caf\u00e9 M\u00fcller {number}"' for number in range(STEPS)]
-log_plan("large", [f"install {number + 1} {HARDWARE}" for number in range(STEPS)], STEPS)
-log_plan("large", [f"hang 1 {name} 1" for name in names], 2 * STEPS)
-log_plan("large", [f"move {1 + turn % 2} {names[0]} {2 - turn % 2}" for turn in range(STEPS)], 4 * STEPS)
-log_plan("large", [f"opening {name}" for name in names], 5 * STEPS)
+log_plan("large", [f"install {number + 1} {HARDWARE}" for number in range(STEPS)], range(1, STEPS + 1), STEPS)
+log_plan("large", [f"hang 1 {name} 1" for name in names], [1], 2 * STEPS)
+log_plan("large", [f"move {1 + turn % 2} {names[0]} {2 - turn % 2}" for turn in range(STEPS)], [1, 2], 4 * STEPS)
+log_plan("large", [f"opening {name}" for name in names], [], 5 * STEPS)
 
 
 def plans_on_record():

@@ -34,7 +34,15 @@ pub fn run(folder: Path, command: Command<cli.File>) -> Text
         steps == [:log(:change(set, :strike(piece, (add else 0) - (pull else 0))))]
       :move(Transfer { from, piece, to, pull, add }) =>
         steps == [:move(Move { from, piece, to, pulled: pull else 0, added: add else 0 })]
+      :plan(_, _) => any plans.read returned plan { steps == plan.steps }
       else => true
+    }
+  }
+
+  // A trial works out the same steps, by the function that recording them uses.
+  claim if succeeds and command is :plan(_, _) {
+    any plans.read returned plan {
+      any changeover.outcome(_, steps, _) returned _ { steps == plan.steps }
     }
   }
 

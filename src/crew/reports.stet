@@ -17,29 +17,38 @@ internal fn confirmation(season: Season, event: Event) -> Text {
 
 // Confirms the entries from `first` on, and says how they left their sets.
 internal fn changeover(season: Season, first: Size) -> Text {
-  made = season.entries[first..]
-  var report = ""
-  for index, entry in made {
-    report += "entry {first + index + 1}: {words.event(entry.event)}\n"
-  }
-
-  report + final_states(season, made)
+  entries_and_sets(season, first, index => "entry {first + index + 1}")
 }
 
 // The same for entries that are only tried, each of which comes from one of `lines`.
 internal fn trial(season: Season, first: Size, lines: [Int]) -> Text {
+  report = entries_and_sets(season, first, index => "line {lines[index]}")
+  report + "tried only: nothing was recorded\n"
+}
+
+fn entries_and_sets(season: Season, first: Size, label: fn(Size) -> Text) -> Text {
   made = season.entries[first..]
   var report = ""
-  for index, entry in made {
-    report += "line {lines[index]}: {words.event(entry.event)}\n"
-  }
-
-  report + final_states(season, made) + "tried only: nothing was recorded\n"
+  for index, entry in made { report += "{label(index)}: {words.event(entry.event)}\n" }
+  report + final_states(season, made)
 }
 
 fn final_states(season: Season, made: [Entry]) -> Text {
-  numbers = Set.of(made.filter_map(entry => entry.event.set())).keys().sorted()
-  numbers.map(number => state_with_advice(number, season.sets[number])).join("")
+  claim any sets_named(entries) returned numbers {
+    entries == made
+      and result == numbers.map(number => state_with_advice(number, season.sets[number])).join("")
+  }
+
+  sets_named(made).map(number => state_with_advice(number, season.sets[number])).join("")
+}
+
+fn sets_named(entries: [Entry]) -> List<SetNumber> {
+  claim result.is_sorted()
+  claim every entry in entries {
+    if entry.event is :install(number, _) | :change(number, _) { result.has(number) }
+  }
+
+  Set.of(entries.filter_map(entry => entry.event.set())).keys().sorted()
 }
 
 fn state_with_advice(number: SetNumber, set: Lineset) -> Text {
