@@ -1,8 +1,8 @@
 # flyrail
 
 A logbook for a theater's fly rail. It journals each lineset's pipe load and arbor brick count
-through a season, in a folder. A paired pipe-and-arbor change is kept whole or not at all, even
-across a crash.
+through a season, in a folder. A paired pipe-and-arbor change, or a whole changeover, is kept whole
+or not at all, even across a crash.
 
 ## Running it
 `stet build -o tmp/flyrail` builds it. Each command begins with the logbook's folder, which the first
@@ -53,16 +53,52 @@ that, look at `status` before you repeat it, since it may have been kept. If `st
 warning, a restart may still lose it, so look again after a restart. The next change that's confirmed
 makes it safe.
 
+### Changeovers
+A plan is a UTF-8 file with a step on each line. A step is any change, or a `move`, written as it would
+be after the logbook. A word in double quotes may have spaces, and `""` in it stands for one quote.
+Blank lines and lines that begin with `#` are skipped.
+
+```
+# Hamlet to Lear
+move 1 "Act 2 drop" 2 --pull 6 --add 16
+hang 1 "6"" fresnel" 62.5
+opening Lear
+```
+
+`flyrail book plan lear.txt --try` shows what it would do, and writes nothing:
+
+```
+line 2: set 1: struck Act 2 drop, pulled 6 bricks
+line 2: set 2: hung Act 2 drop (200 lb), added 16 bricks
+line 3: set 1: hung 6" fresnel (62.5 lb)
+line 4: Lear opened
+set 1: pipe 62.5 lb, 0 bricks, 62.5 lb pipe-heavy, OUT OF WEIGHT
+  to put it in weight, add 2 bricks
+set 2: pipe 200 lb, 16 bricks, even, in weight
+tried only: nothing was recorded
+```
+
+Without `--try`, the steps are logged as ordinary entries, all or none. If one is wrong or refused, the
+message gives its line. A set that's left out of weight with no lockout gets advice, which is never
+recorded. A plan that begins with `install` can start a logbook.
+
+`move FROM PIECE TO` strikes a piece and hangs it on another set, with its weight on record. `--pull`
+takes bricks off FROM, and `--add` puts bricks on TO. It also works as a command of its own.
+
+Once a plan or a move has been logged, a version from before there were plans may refuse the logbook.
+
+### Exit codes
 | Exit code | Meaning |
 |-|-|
 | 0 | It's done, even if a set is out of weight. |
 | 1 | The rules refused it, and nothing was recorded. |
-| 2 | The command line is wrong, as when it gives an option twice. Nothing was recorded. |
+| 2 | The command line is wrong, as when it gives an option twice, or a plan's file is unreadable, has no steps or has a line that isn't one. Nothing was recorded. |
 | 3 | The logbook is missing, busy, damaged or can't be written, or the audit failed. Nothing was recorded. |
 | 4 | The disk failed, and the change may or may not have been recorded. |
 | 5 | It's done, but its output couldn't be written. |
 | 141 | It's done, but whatever was reading its output had gone, as with `head`. |
 
+### The folder
 The folder's files are readable only by whoever created them. To hand the logbook to an inspector,
 or to back it up, copy the whole folder between commands.
 
@@ -83,20 +119,31 @@ did after its last entry.
 - No new entry opens a show again, or hangs a piece on its pipe again, under a name alike. Which names
   are alike, and the spelling that the refusal gives, are only tested.
 - A change is confirmed only if the log has accepted it, as one record that holds both halves. No
-  command appends a second record. A `hang` or a `strike` is recorded with just the set, piece,
-  weight and bricks that were read from its command line.
+  command appends a second record, so all of a plan's or a move's entries are in that one. A `hang`,
+  a `strike` or a `move` is recorded with just the sets, piece, weight and bricks that were read from
+  its command line, and a plan with just the steps that were read from its file.
+- The rules accept a plan exactly when they accept each step on the rail as the steps before it leave
+  it, and otherwise they stop at the first that's refused. It then leaves the rail and entries that its
+  steps would, given one by one at that time. A move is a strike, and then a hang of the same name and
+  weight. No plan makes a sound season fail its audit.
+- `--try` succeeds only once it has worked out the plan's steps, by the function that recording them
+  uses. That it starts from the same season, and prints the same report, is only tested.
+- The count of bricks behind a plan's advice fits the arbor, is the nearest to even, is the smaller in
+  a tie, and would put the set in weight. There's none only if no count would. The list of final
+  states has every set that the entries name, in order. Choosing the sets that get advice, and wording
+  the lines, are only tested.
 - A command never exits with 1, 2 or 3 if the log accepted its entry, or says that it may have. The
   second is always exit 4. The proof takes the log's word for which it was.
 - A set is judged out of weight exactly when it's past its tolerance and no lockout covers the
   difference, and the list behind `out` has exactly those sets.
-- After any run of entries and checkpoints, replaying their records gives the rail and the history
+- After any run of entries, plans and checkpoints, replaying their records gives the rail and the history
   that were confirmed, and that season passes an audit. A checkpoint is encoded only from the
-  season with the entry that was just saved. These proofs stop at the records' bytes, so handing a
+  season with the entries that were just saved. These proofs stop at the records' bytes, so handing a
   checkpoint to the log is only tested.
 - No command uses a logbook unless it first read at least as many entries as the tally has, if there
-  is one. If it read any that the tally lacks, it gives a warning. Recording an entry sets the tally
-  to its number, and only once the log has accepted it. Reading and writing the tally's file are only
-  tested.
+  is one. If it read any that the tally lacks, it gives a warning. Recording entries sets the tally
+  to the last one's number, and only once the log has accepted them. Reading and writing the tally's
+  file are only tested.
 - An audit passes exactly when each entry kept the rules in its turn, and the rail on record has just
   the sets, pieces, bricks, limits and lockouts that the entries add up to. Otherwise it never exits
   with 0. One that passes hands its report every entry that was read, once and in order, with the rail
@@ -111,7 +158,7 @@ did after its last entry.
 - A set can take a piece, by the rule behind `fit`, exactly when it has no lockout, its batten can
   carry the piece, and some count of bricks would leave it in weight. Hanging the piece with the
   advised bricks is then accepted, if no name alike is on that pipe, and leaves the set in weight.
-- `audit`, `status`, `out`, `changes` and `fit` never open the logbook for writing.
+- `audit`, `status`, `out`, `changes`, `fit` and `plan --try` never open the logbook for writing.
 
 The proofs don't rule out a panic, such as from running out of memory.
 
@@ -120,17 +167,20 @@ The proofs don't rule out a panic, such as from running out of memory.
   all in order. Every kind of entry, and a first and a second checkpoint, are tried under simulated
   kills, power cuts and disk failures. So are generated runs of entries and checkpoints, under the
   last two. Some changes and a checkpoint are also tried beside other commands.
+- That a plan or a move is there whole or not at all under those faults, that no question sees part of
+  a plan, and that a refused plan makes no folder. test/plans.py runs the costliest plans of 10,000
+  steps through the built program, and kills and watches others.
 - That an entry really is absent after exit 3, and that a restart keeps whatever a question showed
   with no warning.
 - That with any one file cut, zeroed, changed, missing or out of date, the season is either all there
   or is refused and left as it is. And that a copy that was cut short is refused or warned of, unless
   it has the whole season.
-- Reading the command line, which includes refusing an option that's given twice, and turning the
-  other commands into entries.
+- Reading the command line and a plan's file, which includes refusing an option that's given twice and
+  giving the right line, and turning the other commands into entries.
 - The rest of each report, such as `fit`'s list, the audit's list of entries, and which entry a failed
   audit names. Reports are tried with 120 sets, and with 60 pieces on one set.
 - test/season.py logs a season on some 80 sets through the built program, kills it along the way, and
-  compares `status`, `out`, `changes`, `fit` and `audit` with a plain model's answers.
+  compares `plan`, `status`, `out`, `changes`, `fit` and `audit` with a plain model's answers.
 
 Ranges, names and the log's checksums are checked at run time, as they're read. Nothing detects a
 whole folder that's out of date, or the loss of an entry that a crash or a failing disk kept out of
@@ -139,9 +189,9 @@ the tally.
 ## The code
 - src/rigging has the rules, and can't reach the outside world. Its ledger.stet says what entries add
   up to, for the claims to compare the code with.
-- src/journal keeps a season in a write-ahead log, with checkpoints and a tally. Only it may touch
+- src/journal keeps a season in a write-ahead log, with checkpoints and a tally. Only it may change
   files.
-- src/crew has the command's arguments, reports and messages.
+- src/crew has the command's arguments, reports and messages. Its plans.stet reads a plan's file.
 
 A checkpoint carries the season's history too, so every command reads all of it. With 8,000 entries,
-an audit takes about 20 ms.
+an audit takes about 20 ms. A plan of 10,000 steps takes under half a second.
