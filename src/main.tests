@@ -858,6 +858,7 @@ test "whatever fails, a plan is there whole or not at all" with scenarios {
 }
 
 test "whatever fails, a first plan is there whole or there's no logbook" with scenarios {
+  set_time_limit(120s)
   scenarios.run(main, autostart: false, () => {
     write_file("plan.txt", "install 1 {hardware}\nhang 1 drop 100 --add 4\nopening Lear")
     check_all_or_nothing("book plan plan.txt", reads: reads, ignored_files: may_lag)

@@ -48,6 +48,19 @@ pub fn replay_matches_commit(before: Season, steps: [Step], at: Moment) -> Proof
   proof_only(is_replayed and identical(restarted, confirmed))
 }
 
+// A record is replayed just if its entries keep the rules, whichever version wrote it. So names
+// alike don't count against it.
+pub fn replay_keeps_the_rules(before: Season, entries: [Entry]) -> ProofOnly<Bool> {
+  claim if ledger.adds_up(before) { result }
+
+  var restarted = copy before
+  if not replay(edit restarted, encode_entries(entries)) {
+    return proof_only(not ledger.is_lawful(before.entries + entries))
+  }
+
+  proof_only(restarted.entries == before.entries + entries and ledger.adds_up(restarted))
+}
+
 // Replaying a checkpoint gives the season that it was made from. That leaves out the order inside
 // its Maps, which no report shows.
 pub fn checkpoint_restores(confirmed: Season) -> ProofOnly<Bool> {

@@ -71,8 +71,9 @@ pub fn Season.apply(edit self, entry: Entry) fails Refusal {
 // Applies entries that are read back from the journal. If one is refused, those before it stay.
 pub fn Season.apply_all(edit self, entries: [Entry]) fails Refusal {
   claim if replayed(old self, entries) is some(now) { succeeds and identical(self, now) }
-  claim if ledger.adds_up(old self) and ledger.is_lawful(old @entries + entries) {
-    succeeds and ledger.adds_up(self) and @entries == old @entries + entries
+  claim if ledger.adds_up(old self) {
+    succeeds == ledger.is_lawful(old @entries + entries)
+      and if succeeds { ledger.adds_up(self) and @entries == old @entries + entries }
   }
 
   spec start = self
