@@ -1,8 +1,11 @@
 # Notes
 
 ## Open questions
-- **Should a plan that's logged twice be refused?** For now it's recorded again if the rules allow its
-  steps again, as a repeated `bricks` is. So after a crash or exit 4, look before you repeat one.
+- **Should a weighing that puts a pipe over its rating be recorded?** The ticket has the new weight
+  replace the old even if it's more, but rule 3 and SPEC.md say that a load never exceeds the rating.
+  For now it's refused, as a `hang` is. The real pipe is then overloaded while the logbook keeps the
+  lighter weight, so `out` and `fit` are wrong about that set until the crew lightens it and weighs
+  again. Recording it would need an exception to rule 3, and a way to report an overloaded set.
 
 ## Rules that must always hold
 1. A change to a pipe and its arbor is in the logbook whole or not at all, whenever a crash comes.
@@ -24,6 +27,8 @@
     ever sees part of one. No other command's entry comes between its entries.
 15. A recorded plan leaves the same rail and entries as its steps would, given one by one.
 16. `plan --try` changes no file, and foretells exactly what the plan would do to that rail.
+17. Once a weighing is confirmed, the set's load counts that piece just once, at its new weight.
+18. A weighing changes no other piece, and no earlier entry.
 
 ## Other rules
 - Sets are numbered from 1. A set stays on the rail for the season, and a new season is a new folder.
@@ -54,6 +59,9 @@
 - `fit` advises the count of bricks that's nearest to even, and the smaller count in a tie.
 - A move is judged as its `strike` and then its `hang`, and a refusal gives the first reason. As a
   command it has no file, so its refusal gives no line.
+- A weighing is judged by how it leaves the set. A refusal gives the first reason, of the piece, the
+  rating and the bricks.
+- A plan that's logged twice is recorded twice, if the rules allow its steps again.
 - All the entries of a plan or a move have the same time.
 - In a plan, a quote or a `#` inside an unquoted word is an ordinary character, and a comment can't
   follow a step. Quoting an option doesn't make it a name, but putting it after `--` does.
