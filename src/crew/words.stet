@@ -59,6 +59,7 @@ fn change(made: Change) -> Text {
     :rerate(hardware) => "now {limits(hardware)}"
     :lock_out(standing) => "locked out for {lockout(standing)}"
     :release => "lockout released"
+    :weigh(piece, weight, added) => "weighed {piece} ({pounds(weight)}){paired(added)}"
   }
 }
 

@@ -24,6 +24,7 @@ test "an audit fails if a piece, a limit or a lockout differs, though the bricks
   unlogged = each(
     Change.hang("leko", 10, 0),
     :strike("drop", 0),
+    :weigh("drop", 101, 0),
     :rerate(Limits { ..limits, tolerance: 16 }),
     :lock_out(Lockout { show: "Hamlet", heavy: :pipe, up_to: 50 }),
   )

@@ -51,6 +51,12 @@ spec fn changed(was: Account, change: Change) -> Account {
     :rerate(limits) => Account { ..was, limits }
     :lock_out(lockout) => Account { ..was, lockout }
     :release => Account { ..was, lockout: none }
+    :weigh(piece, weight, bricks) => Account {
+      ..was,
+      pieces: was.pieces.with_entry(piece, weight),
+      load: was.load - (was.pieces.get(piece)?.units else 0) + weight.units,
+      bricks: was.bricks + bricks,
+    }
   }
 }
 
@@ -74,7 +80,7 @@ spec fn may_follow(earlier: [Entry], event: Event) -> Bool {
 spec fn is_possible(was: Account, change: Change) -> Bool {
   match change {
     :hang(piece, _, _) => not was.pieces.has(piece)
-    :strike(piece, _) => was.pieces.has(piece)
+    :strike(piece, _) | :weigh(piece, _, _) => was.pieces.has(piece)
     :reweight(_) | :rerate(_) => true
     :lock_out(_) => was.lockout is none
     :release => was.lockout is not none

@@ -31,6 +31,7 @@ pub type Change =
   | rerate(Limits)
   | lock_out(Lockout)
   | release
+  | weigh(piece: Name, weight: PositiveWeight, bricks: Int)
 
 pub type Refusal =
   | over_rating(load: Weight, rating: Weight)
@@ -70,6 +71,7 @@ pub fn Lineset.apply(edit self, change: Change) fails Refusal {
     :rerate(limits) => @rerate(limits)
     :lock_out(lockout) => @lock_out(lockout)
     :release => @release()
+    :weigh(piece, weight, bricks) => @weigh(piece, weight, bricks)
   }
 }
 
@@ -86,6 +88,15 @@ fn Lineset.strike(edit self, piece: Name, bricks: Int) {
   @bricks = @bricks_after(bricks)
   @load -= weight
   _ = @pieces.swap_remove(piece)
+}
+
+fn Lineset.weigh(edit self, piece: Name, weight: PositiveWeight, bricks: Int) {
+  on_record = @pieces.get(piece) else fail Refusal.not_hung(piece)
+  other_load = @load - on_record
+  if weight > @limits.rating - other_load { fail Refusal.over_rating(@load, @limits.rating) }
+  @bricks = @bricks_after(bricks)
+  @pieces[piece] = weight
+  @load = other_load + weight
 }
 
 fn Lineset.rerate(edit self, limits: Limits) {
@@ -121,6 +132,9 @@ pub spec fn Lineset.allows(self, change: Change) -> Bool {
     :rerate(limits) => @load <= limits.rating and @bricks <= limits.capacity
     :lock_out(_) => @lockout is none
     :release => @lockout is not none
+    :weigh(piece, weight, bricks) => @pieces.get(piece) is some(on_record)
+      and @load.units - on_record.units + weight.units <= @limits.rating.units
+      and 0 <= @bricks + bricks <= @limits.capacity
   }
 }
 
@@ -134,11 +148,15 @@ pub spec fn is_whole(change: Change, was: Lineset, now: Lineset) -> Bool {
       and same_but(piece, was, now)
       and was.pieces.get(piece) is some(weight)
       and now.load.units == was.load.units - weight.units
+    :weigh(piece, weight, _) => now.pieces.get(piece) == weight
+      and same_but(piece, was, now)
+      and was.pieces.get(piece) is some(on_record)
+      and now.load.units == was.load.units - on_record.units + weight.units
     else => identical(now.pieces, was.pieces) and now.load == was.load
   }
 
   added = match change {
-    :hang(_, _, bricks) | :strike(_, bricks) | :reweight(bricks) => bricks
+    :hang(_, _, bricks) | :strike(_, bricks) | :reweight(bricks) | :weigh(_, _, bricks) => bricks
     else => 0
   }
 

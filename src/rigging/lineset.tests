@@ -25,9 +25,26 @@ test "a set can be loaded right up to its limits, and emptied" {
   expect full.after(:reweight(-10)).bricks == 0
 }
 
+test "a weighing replaces one piece's weight, whether it's more, less or the same" {
+  weight: PositiveWeight = each(0.1, 100, 482.5)
+  weighed = with_drop().after(:hang("leko", 17.5, 1)).after(:weigh("drop", weight, -2))
+  expect (weighed.load, weighed.bricks) == (weight + 17.5, 3)
+  expect (weighed.pieces.size, weighed.pieces["drop"], weighed.pieces["leko"]) == (2, weight, 17.5)
+  expect weighed.after(:strike("drop", 0)).load == 17.5
+}
+
+test "a weighing is refused for its piece, then the rating, then its bricks" {
+  set = with_drop().after(:hang("leko", 17.5, 0))
+  expect set.after(:weigh("Drop", 600, 7)) fails :not_hung("Drop")
+  expect set.after(:weigh("drop", 482.6, 7)) fails :over_rating(117.5, 500)
+  expect set.after(:weigh("drop", 482.5, 7)) fails :over_capacity(4, 10)
+  expect set.after(:weigh("drop", 50, -5)) fails :too_few_bricks(4)
+}
+
 test "huge numbers are refused, and don't overflow" {
   heaviest: PositiveWeight = 922_337_203_685_477_580.7
   expect with_drop().after(:hang("wall", heaviest, 0)) fails :over_rating(_, _)
+  expect with_drop().after(:weigh("drop", heaviest, 0)) fails :over_rating(_, _)
   expect with_drop().after(:reweight(Int.max_value())) fails :over_capacity(_, _)
   expect with_drop().after(:reweight(Int.min_value())) fails :too_few_bricks(_)
 }
