@@ -105,6 +105,11 @@ test "a value that's out of range is a wrong command line" with scenarios {
       "hang 1 '' 5",
       "hang 0 wall 5",
       "hang 1 wall 5 --add 1 --pull 1",
+      "weigh 1 drop",
+      "weigh 1 drop 0",
+      "weigh 1 drop -5",
+      "weigh 1 drop 1.25",
+      "weigh 1 drop 5 --add 1 --pull 1",
       "move 1 drop 1",
       "move 1 drop 0",
       "move 1 drop 2 --pull -1",
@@ -146,6 +151,8 @@ test "no command takes an option twice, even with the same value" with scenarios
     ("hang 1 wall 50", "--pull 2"),
     ("strike 1 drop", "--add 2"),
     ("strike 1 drop", "--pull 2"),
+    ("weigh 1 drop 50", "--add 2"),
+    ("weigh 1 drop 50", "--pull 2"),
     ("bricks 1", "--add 2"),
     ("bricks 1", "--pull 2"),
     ("move 1 drop 2", "--pull 2 --add 2"),
@@ -454,6 +461,110 @@ test "only a plan that begins with install, and is accepted, starts a logbook" w
     expect_failed_plan("install 1 {hardware}\nrelease 2", 1, "line 2: refused: there's no set 2")
     expect_failed_plan("", 2, "the plan has no steps")
     main_host().run_function(() => { expect not io.exists("book") })
+  })
+}
+
+// Runs a scene on a rail whose one set has a wall, logged at the shop's guess.
+fn with_castle_wall(scene: fn()) {
+  scenarios.run(main, autostart: false, () => {
+    write_file(
+      "load-in.txt",
+      "install 1 --rating 1000 --capacity 30 --brick 25 --tolerance 15\n"
+        + "hang 1 \"castle wall\" 400 --add 16\n",
+    )
+    result = run_command("book plan load-in.txt")
+    expect result.exit_code == 0
+    expect result.stdout.lines() == [
+      "entry 1: set 1: installed, rated for 1000 lb, holds 30 bricks of 25 lb, tolerance 15 lb",
+      "entry 2: set 1: hung castle wall (400 lb), added 16 bricks",
+      "set 1: pipe 400 lb, 16 bricks, even, in weight",
+    ]
+    scene()
+  })
+}
+
+test "a weighing is one entry, and a later move or strike goes by its weight" with scenarios {
+  with_castle_wall(() => {
+    expect printed("weigh 1 'castle wall' 462 --add 2") == [
+      "entry 3: set 1: weighed castle wall (462 lb), added 2 bricks",
+      "set 1: pipe 462 lb, 18 bricks, 12 lb pipe-heavy, in weight",
+    ]
+    expect_refused("weigh 1 'Castle Wall' 450", "set 1: Castle Wall isn't on the pipe")
+    expect printed("weigh 1 'castle wall' 412.5") == [
+      "entry 4: set 1: weighed castle wall (412.5 lb)",
+      "set 1: pipe 412.5 lb, 18 bricks, 37.5 lb arbor-heavy, OUT OF WEIGHT",
+    ]
+    expect printed("weigh 1 'castle wall' 412.5 --pull 1") == [
+      "entry 5: set 1: weighed castle wall (412.5 lb), pulled 1 brick",
+      "set 1: pipe 412.5 lb, 17 bricks, 12.5 lb arbor-heavy, in weight",
+    ]
+    expect printed("status 1") == [
+      "set 1: pipe 412.5 lb, 17 bricks, 12.5 lb arbor-heavy, in weight",
+      "rated for 1000 lb, holds 30 bricks of 25 lb, tolerance 15 lb",
+      "  castle wall (412.5 lb)",
+    ]
+
+    write_file(
+      "lear.txt",
+      [
+        "install 2 --rating 1000 --capacity 30 --brick 25 --tolerance 15",
+        "hang 1 border 50 --add 2",
+        "# the scale says less",
+        `weigh 1 "castle wall" 380`,
+        "move 1 \"castle wall\" 2 --pull 17 --add 16\n",
+      ].join("\n"),
+    )
+    expect printed("plan lear.txt --try") == [
+      "line 1: set 2: installed, rated for 1000 lb, holds 30 bricks of 25 lb, tolerance 15 lb",
+      "line 2: set 1: hung border (50 lb), added 2 bricks",
+      "line 4: set 1: weighed castle wall (380 lb)",
+      "line 5: set 1: struck castle wall, pulled 17 bricks",
+      "line 5: set 2: hung castle wall (380 lb), added 16 bricks",
+      "set 1: pipe 50 lb, 2 bricks, even, in weight",
+      "set 2: pipe 380 lb, 16 bricks, 20 lb arbor-heavy, OUT OF WEIGHT",
+      "  to put it in weight, pull 1 brick",
+      "tried only: nothing was recorded",
+    ]
+    expect printed("strike 1 'castle wall' --pull 17") == [
+      "entry 6: set 1: struck castle wall, pulled 17 bricks",
+      "set 1: pipe 0 lb, 0 bricks, even, in weight",
+    ]
+  })
+}
+
+test "a weighing is refused whole if it would break a limit, even the rating" with scenarios {
+  with_rail(() => {
+    log(["hang 1 wall 300"])
+    before = printed("audit")
+    over_rating = "set 1: the pipe would be over a rating of 500 lb (it has 400 lb)"
+    expect_refused("weigh 1 wall 400.1 --add 1", over_rating)
+    expect_refused(
+      "weigh 1 wall 400 --add 7",
+      "set 1: the arbor would be over a capacity of 10 bricks (it has 4)",
+    )
+    expect_refused("weigh 1 wall 200 --pull 5", "set 1: the arbor has only 4 bricks")
+    expect_refused("weigh 2 wall 200", "set 2: wall isn't on the pipe")
+    expect_refused("weigh 3 wall 200", "there's no set 3")
+    expect_failed_plan("weigh 1 drop 100\nweigh 1 wall 400.1", 1, "line 2: refused: {over_rating}")
+    expect printed("audit") == before
+    expect printed("weigh 1 wall 400")[1].starts_with("set 1: pipe 500 lb, 4 bricks")
+  })
+}
+
+test "a weighing leaves the earlier entries as they were, and a lockout in place" with scenarios {
+  with_rail(() => {
+    log(["lockout 1 Hamlet --heavy pipe --up-to 50", "opening Hamlet"])
+    earlier = copy printed("audit")[..9]
+    log(["weigh 1 drop 175 --add 1", "weigh 1 drop 175.1"])
+    at = "2027-03-01 09:00:00 UTC"
+    first = "entry 6, {at}: set 1: weighed drop (175 lb), added 1 brick"
+    second = "entry 7, {at}: set 1: weighed drop (175.1 lb)"
+    now = "pipe 175.1 lb, 5 bricks, 50.1 lb pipe-heavy, OUT OF WEIGHT"
+    expect printed("changes 1")[1..]
+      == ["then: pipe 100 lb, 4 bricks, even, in weight", first, second, "now: {now}"]
+    expect printed("audit")[..13]
+      == earlier
+        + [first, "  pipe 175 lb, 5 bricks, 50 lb pipe-heavy, locked out", second, "  {now}"]
   })
 }
 
@@ -767,6 +878,7 @@ test "a name on record that ends in a no-break space can still be used" with sce
 
     expect_refused("opening Lear", "Lear\u{a0} has already opened")
     log(["install 2 {hardware}", "move 1 'drop\u{a0}' 2", "move 2 'drop\u{a0}' 1"])
+    log(["weigh 1 'drop\u{a0}' 60"])
     log(["strike 1 'drop\u{a0}'", "changes 1 --show 'Lear\u{a0}'", "audit"])
   })
 }
@@ -794,6 +906,9 @@ test "a logbook that already has names alike answers as before, and passes its a
     expect_refused("opening HAMLET", "Hamlet has already opened")
     expect_refused("hang 1 drop 5", "set 1: drop is already on the pipe")
     expect_refused("hang 1 DROP 5", "set 1: Drop is already on the pipe")
+
+    log(["weigh 1 Drop 30"])
+    expect printed("status 1")[2..] == ["  Drop (30 lb)", "  drop (50 lb)"]
 
     expect printed("strike 1 Drop")[1].starts_with("set 1: pipe 50 lb")
     expect_refused("hang 1 Drop 5", "set 1: drop is already on the pipe")

@@ -18,6 +18,7 @@ pub type Command<F> =
   | rerate(set: SetNumber, Hardware)  // correct a set's limits
   | hang(set: SetNumber, piece: NewName, weight: PositiveWeight, Bricks)  // hang a piece and bricks
   | strike(set: SetNumber, piece: Name, Bricks)  // strike a piece and bricks
+  | weigh(set: SetNumber, piece: Name, weight: PositiveWeight, Bricks)  // correct a piece's weight
   | bricks(set: SetNumber, SomeBricks)  // add or pull bricks alone
   | lockout(set: SetNumber, show: NewName, Allowance)  // lock a set out of balance
   | release(set: SetNumber)  // end a set's lockout
@@ -109,6 +110,7 @@ internal fn Command.step(self) -> Step? {
     :rerate(set, hardware) => :log(:change(set, :rerate(hardware.limits())))
     :hang(set, piece, weight, bricks) => :log(:change(set, :hang(piece, weight, bricks.added())))
     :strike(set, piece, bricks) => :log(:change(set, :strike(piece, bricks.added())))
+    :weigh(set, piece, weight, bricks) => :log(:change(set, :weigh(piece, weight, bricks.added())))
     :bricks(set, bricks) => :log(:change(set, :reweight(bricks.added())))
     :lockout(set, show, Allowance { heavy, up_to }) =>
       :log(:change(set, :lock_out(Lockout { show, heavy, up_to })))

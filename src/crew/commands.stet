@@ -32,6 +32,8 @@ pub fn run(folder: Path, command: Command<cli.File>) -> Text
         steps == [:log(:change(set, :hang(piece, weight, (add else 0) - (pull else 0))))]
       :strike(set, piece, Bricks { add, pull }) =>
         steps == [:log(:change(set, :strike(piece, (add else 0) - (pull else 0))))]
+      :weigh(set, piece, weight, Bricks { add, pull }) =>
+        steps == [:log(:change(set, :weigh(piece, weight, (add else 0) - (pull else 0))))]
       :move(Transfer { from, piece, to, pull, add }) =>
         steps == [:move(Move { from, piece, to, pulled: pull else 0, added: add else 0 })]
       :plan(_, _) => any plans.read returned plan { steps == plan.steps }
