@@ -575,6 +575,8 @@ table Sample | words: Text {
   hang       | "hang 2 wall 60 --add 2"
   hang_alike | "hang 2 Drop 10"
   strike     | "strike 2 wall --pull 1"
+  weigh      | "weigh 1 drop 160 --add 1"
+  weigh_wall | "weigh 2 wall 45"
   add        | "bricks 1 --add 2"
   lockout    | "lockout 2 Lear --heavy pipe --up-to 50"
   release    | "release 2"
@@ -934,6 +936,7 @@ const may_lag: List<Text> = [tally_file]
 table Interrupted | command: Text {
   hang            | "book hang 1 wall 150 --add 6"
   strike          | "book strike 1 drop --pull 4"
+  weigh           | "book weigh 1 drop 150 --add 2"
   bricks          | "book bricks 2 --add 3"
   lockout         | "book lockout 1 Hamlet --heavy pipe --up-to 50"
   rerate          | "book rerate 1 --rating 400 --capacity 8 --brick 20 --tolerance 5"
@@ -1200,6 +1203,16 @@ test "two commands at once act as if one ran after the other" with scenarios {
   // A command gives up if the other stays paused with the log open for the whole of its wait.
   with_rail(() => {
     check_concurrent(first.command, second.command, reads: ["book status"], busy: ["is busy"])
+  })
+}
+
+test "a weighing and another command on its pipe act as if one ran after the other" with scenarios {
+  set_time_limit(120s)
+  weigh = "book weigh 1 drop 300 --add 2"
+  other = each("book weigh 1 drop 50", "book move 1 drop 2", "book hang 1 wall 300")
+  (first, second) = each((weigh, other), (other, weigh))
+  with_rail(() => {
+    check_concurrent(first, second, reads: ["book status"], busy: ["is busy"])
   })
 }
 

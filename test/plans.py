@@ -36,6 +36,10 @@ log_plan("large", [f"hang 1 {name} 1" for name in names], [1], 2 * STEPS)
 log_plan("large", [f"move {1 + turn % 2} {names[0]} {2 - turn % 2}" for turn in range(STEPS)], [1, 2], 4 * STEPS)
 log_plan("large", [f"opening {name}" for name in names], [], 5 * STEPS)
 
+log_plan("weighed", [f"install 1 {HARDWARE}"] + [f"hang 1 {name} 1" for name in names], [1], 1 + STEPS)
+log_plan("weighed", [f"weigh 1 {name} 2.5" for name in names], [1], 1 + 2 * STEPS)
+assert printed("weighed", "status", "1")[0].startswith("set 1: pipe 25000 lb, ")
+
 
 def plans_on_record():
     """Each plan below adds 10,000 bricks, so any other count is part of one."""

@@ -51,6 +51,8 @@ expect_exit 0 huge fit $most
 expect_text out 'add 9,223,372,036,854,775,807 bricks'
 expect_exit 0 huge hang 1 moon $most
 expect_text out "$most lb pipe-heavy, OUT OF WEIGHT"
+expect_exit 0 huge weigh 1 moon $most
+expect_text out "pipe $most lb"
 expect_exit 0 huge strike 1 moon --add 9223372036854775807
 expect_text out "$most lb arbor-heavy, OUT OF WEIGHT"
 expect_exit 1 huge bricks 1 --add 9223372036854775807

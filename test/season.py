@@ -100,7 +100,7 @@ def random_piece():
 def random_change(number, before):
     """Returns a command, and the set as it would leave it, or None if it has to be refused."""
     after = copy.deepcopy(before)
-    kind = rng.choice(["hang", "hang", "strike", "strike", "bricks", "lockout", "release", "rerate"])
+    kind = rng.choice(["hang", "hang", "strike", "strike", "weigh", "weigh", "bricks", "lockout", "release", "rerate"])
     piece = random_piece()
     if kind == "lockout":
         heavy, up_to = after["lockout"] = (rng.choice(["pipe", "arbor"]), rng.randint(1, 1500))
@@ -121,6 +121,10 @@ def random_change(number, before):
     elif kind == "strike":
         words, added = [kind, number, piece], -round(after["pieces"].pop(piece, 0) / before["brick"])
         is_allowed = piece in before["pieces"]
+    elif kind == "weigh":
+        weight = after["pieces"][piece] = rng.choice([rng.randint(1, 6000), before["pieces"].get(piece, 1)])
+        words, added = [kind, number, piece, pounds(weight)], rng.randint(-2, 2)
+        is_allowed = piece in before["pieces"]
     else:
         words, added, is_allowed = [kind, number], rng.choice([-2, -1, 1, 2]), True
     after["bricks"] += added
@@ -133,10 +137,11 @@ def is_kept_after_kill(words, number, before, after, delay):
     time.sleep(delay)
     process.kill()
     is_confirmed = process.communicate()[0] != b""
-    if is_shown(number, after):
-        return True
-    assert not is_confirmed and is_shown(number, before), words
-    return False
+    is_kept = is_shown(number, after)
+    if is_kept and after == before:  # A weighing may change nothing, and then only its entry shows.
+        is_kept = any(line.startswith(f"entry {len(entries) + 1}, ") for line in printed("audit"))
+    assert is_kept or (not is_confirmed and is_shown(number, before)), words
+    return is_kept
 
 
 def advice(lineset, weight):

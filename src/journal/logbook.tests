@@ -102,6 +102,7 @@ type Act =
   | install
   | hang(Word)
   | strike(Word)
+  | weigh(Word)
   | add_brick
   | rerate
   | lock_out
@@ -117,6 +118,7 @@ fn event_for(set: FewSets, act: Act) -> Event {
     :install => :install(set, limits)
     :hang(piece) => :change(set, :hang(piece.text, 100, 4))
     :strike(piece) => :change(set, :strike(piece.text, -4))
+    :weigh(piece) => :change(set, :weigh(piece.text, 125, 1))
     :add_brick => :change(set, :reweight(1))
     :rerate => :change(set, :rerate(Limits { ..limits, capacity: 8 }))
     :lock_out => :change(set, :lock_out(Lockout { show: "Hamlet", heavy: :pipe, up_to: 50 }))

@@ -43,7 +43,7 @@ pub fn Season.set(self, number: SetNumber) -> read Lineset fails Refusal {
 }
 
 pub fn Season.has_opened(self, show: Name) -> Bool {
-  @entries.any(past => past.event == :opening(show))
+  @entries.any(past => past.event is :opening(opened) and opened == show)
 }
 
 // Checks the entry against the rules, and makes all of its change or none.
