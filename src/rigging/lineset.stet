@@ -121,6 +121,24 @@ fn Lineset.bricks_after(self, added: Int) -> BrickCount {
   @bricks + added
 }
 
+// The old weight leaves no trace: a weighing is accepted just when striking the piece and hanging
+// it at its new weight would be, and leaves the same set.
+pub fn weighing_matches_rehanging(
+  set: Lineset,
+  piece: Name,
+  weight: PositiveWeight,
+  bricks: Int,
+) -> Bool {
+  claim result
+
+  weighed: Lineset? = set.after(:weigh(piece, weight, bricks)) catch _ { none }
+  rehung: Lineset? = set.after(:strike(piece, 0)).after(:hang(piece, weight, bricks)) catch _ {
+    none
+  }
+
+  weighed == rehung
+}
+
 // A change is refused only for one of these reasons.
 pub spec fn Lineset.allows(self, change: Change) -> Bool {
   match change {
