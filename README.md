@@ -14,6 +14,7 @@ flyrail book install 1 --rating 1000 --capacity 30 --brick 25 --tolerance 15
 flyrail book install 2 --rating 600 --capacity 20 --brick 12.5 --tolerance 10
 flyrail book hang 1 "Act 2 drop" 200 --add 8
 flyrail book hang 2 leko 17.5 --add 1
+flyrail book weigh 2 leko 18
 flyrail book opening Hamlet
 flyrail book lockout 1 Hamlet --heavy pipe --up-to 50
 flyrail book bricks 1 --pull 2
@@ -44,14 +45,25 @@ Unicode's default rules, and not by a language's own: `Straße` and `STRASSE` ar
 `Işık` and `IŞIK` aren't.
 
 `opening` is refused if a show with a name alike has opened, and `hang` if a piece with one is on that
-pipe now. The refusal gives the spelling on record, which is the one that `strike` and `--show` take.
-Names are kept and printed as typed. A logbook that already has two names alike still works, and
-passes its audit.
+pipe now. The refusal gives the spelling on record, which is the one that `strike`, `weigh` and
+`--show` take. Names are kept and printed as typed. A logbook that already has two names alike still
+works, and passes its audit.
 
 A change is on disk by the time that its `entry N` line is printed. If a crash or exit 4 comes before
 that, look at `status` before you repeat it, since it may have been kept. If `status` shows it with a
 warning, a restart may still lose it, so look again after a restart. The next change that's confirmed
 makes it safe.
+
+### Weighing
+`weigh SET PIECE WEIGHT` replaces the weight on record of a piece that's on that pipe, in one entry.
+WEIGHT is the piece's whole weight, and `--add` or `--pull` logs bricks that are shifted at the same
+time. A later `strike` or `move` goes by the new weight.
+
+A weight that would put the pipe over its batten's rating is refused. That pipe is really overloaded,
+and the logbook still has the old weight, so don't go by `out` or `fit` for that set. Take load off
+it, log that, and weigh again.
+
+Once a weighing has been logged, a version from before `weigh` refuses the logbook.
 
 ### Changeovers
 A plan is a UTF-8 file with a step on each line. A step is any change, or a `move`, written as it would
@@ -116,12 +128,15 @@ did after its last entry.
   within its batten's rating.
 - The rules accept every change that fits, unless it repeats a name. It then moves both the pipe and
   the arbor, by just what it says, and touches no other set. A refused change moves nothing.
+- A weighing is accepted exactly when striking the piece and hanging it at its new weight would fit,
+  and leaves the same set. So the load counts that piece once, at its new weight. It adds one entry,
+  and changes no other piece and no earlier entry.
 - No new entry opens a show again, or hangs a piece on its pipe again, under a name alike. Which names
   are alike, and the spelling that the refusal gives, are only tested.
 - A change is confirmed only if the log has accepted it, as one record that holds both halves. No
   command appends a second record, so all of a plan's or a move's entries are in that one. A `hang`,
-  a `strike` or a `move` is recorded with just the sets, piece, weight and bricks that were read from
-  its command line, and a plan with just the steps that were read from its file.
+  a `strike`, a `weigh` or a `move` is recorded with just the sets, piece, weight and bricks that were
+  read from its command line, and a plan with just the steps that were read from its file.
 - The rules accept a plan exactly when they accept each step on the rail as the steps before it leave
   it, and otherwise they stop at the first that's refused. It then leaves the rail and entries that its
   steps would, given one by one at that time. A move is a strike, and then a hang of the same name and
@@ -194,4 +209,6 @@ the tally.
 - src/crew has the command's arguments, reports and messages. Its plans.stet reads a plan's file.
 
 A checkpoint carries the season's history too, so every command reads all of it. With 8,000 entries,
-an audit takes about 20 ms. A plan of 10,000 steps takes under half a second.
+an audit takes about 20 ms. A plan of 10,000 steps takes under half a second, unless it's mostly
+openings, each of which looks through the season. 10,000 of those after 40,000 entries take about
+3 s, and so does each later command until the next checkpoint.
