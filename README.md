@@ -124,58 +124,72 @@ place of a missing rail.0 or rail.1, and audit the copy. If it passes, log again
 did after its last entry.
 
 ## What's proved
+The proofs are about the figures on record, which may not be the real rail's (see Weighing). They
+start once a command line or a plan has been read, and stop short of the bytes on disk and the words
+on the screen. They don't rule out a panic, such as from running out of memory.
+
+### Changes
 - An arbor's bricks are between none and its capacity. A pipe's load is the sum of its pieces, and is
   within its batten's rating.
-- The rules accept every change that fits, unless it repeats a name. It then moves both the pipe and
-  the arbor, by just what it says, and touches no other set. A refused change moves nothing.
-- A weighing is accepted exactly when striking the piece and hanging it at its new weight would fit,
-  and leaves the same set. So the load counts that piece once, at its new weight. It adds one entry,
-  and changes no other piece and no earlier entry.
+- A change is accepted exactly when it's possible, keeps those limits and repeats no name. It then
+  moves both the pipe and the arbor by just what it says, and touches no other set. A refused change
+  moves nothing.
+- A weighing is accepted exactly when the piece could be struck and hung again at its new weight, and
+  leaves the same set. So the load counts that piece once, at its new weight. It adds one entry, and
+  changes no other piece and no earlier entry.
 - No new entry opens a show again, or hangs a piece on its pipe again, under a name alike. Which names
   are alike, and the spelling that the refusal gives, are only tested.
-- A change is confirmed only if the log has accepted it, as one record that holds both halves. No
-  command appends a second record, so all of a plan's or a move's entries are in that one. A `hang`,
-  a `strike`, a `weigh` or a `move` is recorded with just the sets, piece, weight and bricks that were
-  read from its command line, and a plan with just the steps that were read from its file.
-- The rules accept a plan exactly when they accept each step on the rail as the steps before it leave
-  it, and otherwise they stop at the first that's refused. It then leaves the rail and entries that its
-  steps would, given one by one at that time. A move is a strike, and then a hang of the same name and
-  weight. No plan makes a sound season fail its audit.
-- `--try` succeeds only once it has worked out the plan's steps, by the function that recording them
-  uses. That it starts from the same season, and prints the same report, is only tested.
-- The count of bricks behind a plan's advice fits the arbor, is the nearest to even, is the smaller in
-  a tie, and would put the set in weight. There's none only if no count would. The list of final
-  states has every set that the entries name, in order. Choosing the sets that get advice, and wording
-  the lines, are only tested.
-- A command never exits with 1, 2 or 3 if the log accepted its entry, or says that it may have. The
-  second is always exit 4. The proof takes the log's word for which it was.
-- A set is judged out of weight exactly when it's past its tolerance and no lockout covers the
-  difference, and the list behind `out` has exactly those sets.
-- After any run of entries, plans and checkpoints, replaying their records gives the rail and the history
-  that were confirmed, and that season passes an audit. A checkpoint is encoded only from the
-  season with the entries that were just saved. These proofs stop at the records' bytes, so handing a
-  checkpoint to the log is only tested.
-- No command uses a logbook unless it first read at least as many entries as the tally has, if there
-  is one. If it read any that the tally lacks, it gives a warning. Recording entries sets the tally
-  to the last one's number, and only once the log has accepted them. Reading and writing the tally's
-  file are only tested.
-- An audit passes exactly when each entry kept the rules in its turn, and the rail on record has just
-  the sets, pieces, bricks, limits and lockouts that the entries add up to. Otherwise it never exits
-  with 0. One that passes hands its report every entry that was read, once and in order, with the rail
-  as that entry left it. Names alike don't count against it.
-- The list behind `changes` has exactly the set's entries since the right opening, in order, and its
-  `then` is what the entries before that opening add up to. It's refused only if there's no such set
-  or opening, and always answers if the entries keep the rules.
-- On a rail of any size, the report for `out` has a row for every set that's out of weight, and
-  `status` and the audit's closing table have one for every set. `status SET` has a line for every
-  piece, and `changes` has one for every entry in its list, in order. Wording each line, laying out
-  the rows, and getting a report from there to the screen are only tested.
-- A set can take a piece, by the rule behind `fit`, exactly when it has no lockout, its batten can
-  carry the piece, and some count of bricks would leave it in weight. Hanging the piece with the
-  advised bricks is then accepted, if no name alike is on that pipe, and leaves the set in weight.
+- A `hang`, a `strike`, a `weigh` or a `move` is recorded with just the sets, piece, weight and bricks
+  that were read from its command line, and a plan with just the steps that were read from its file.
+
+### Plans
+- A plan is accepted exactly when each step would be in its turn, and otherwise stops at the first
+  that's refused. An accepted plan leaves the same rail and entries as its steps would, given one by
+  one at that time. No plan makes a sound season fail its audit.
+- A move is a strike, and then a hang of the same name and weight.
+- `--try` works out a plan's steps in the same way as recording them does. That it starts from the
+  same season, and prints the same report, is only tested.
+- The advised count of bricks fits the arbor, is the nearest to even, is the smaller in a tie, and
+  would put the set in weight. No count is advised only if none would do. Choosing the sets that get
+  advice is only tested.
+
+### Keeping the season
+The log is rail.0 and rail.1. It holds records, each of which is one command's entries or a
+checkpoint, which is a copy of the whole season so far.
+
+- A change is confirmed only once the log has accepted it. Both halves of a pair, and all of a plan's
+  or a move's entries, go into one record.
+- A command never exits with 1, 2 or 3 if the log accepted its change. If the log can't say whether it
+  did, the command exits with 4. The proof takes the log's word for what happened.
+- After any run of changes and checkpoints, replaying their records gives the rail and the history
+  that were confirmed, and that season passes an audit. A checkpoint includes the change that was just
+  saved. Handing a checkpoint to the log is only tested.
+- When a command first reads the logbook, it stops if there are fewer entries than the tally has, and
+  warns if there are more. **Damage that comes after that first read isn't covered.** A change that's
+  already running, or waiting its turn, can write to the damaged logbook and lower the tally, which
+  hides the loss (see REVIEWS.md). So replace or restore files only while no command is running.
+- The tally is set to the last entry's number, and only once the log has accepted that entry. Reading
+  and writing the tally's file are only tested.
 - `audit`, `status`, `out`, `changes`, `fit` and `plan --try` never open the logbook for writing.
 
-The proofs don't rule out a panic, such as from running out of memory.
+### Questions and the audit
+- A set is judged out of weight exactly when it's past its tolerance and no lockout covers the
+  difference. `out` picks exactly those sets.
+- `fit` judges that a set can take a piece exactly when it has no lockout, its batten can carry the
+  piece, and some count of bricks would leave it in weight. Hanging the piece with the advised bricks
+  is then accepted, if no name alike is on that pipe, and leaves the set in weight. That `fit` lists
+  just those sets is only tested.
+- `changes` picks exactly the set's entries since the opening that was asked for, in order. Its `then`
+  is the set as the entries before that opening left it. It's refused only if there's no such set or
+  opening, and otherwise always answers if the entries keep the rules.
+- An audit passes exactly when each entry kept the rules in its turn, and the rail on record is just
+  what the entries add up to. Otherwise it never exits with 0. Names alike don't count against it, and
+  nor does a set that's out of weight. One that passes has gone through every entry that was read,
+  once and in order.
+- On a rail of any size, `out` has a row for every set that's out of weight, and `status` and the
+  audit's closing table have one for every set. `status SET` has a line for every piece, and `changes`
+  has one for every entry that it picked. A plan's closing list has every set that its entries name, in
+  order. What each line says, including `OUT OF WEIGHT`, is only tested, as is printing it.
 
 ## What's only tested
 - That the files keep each confirmed record, and never part of one, and that a restart replays them
@@ -187,9 +201,9 @@ The proofs don't rule out a panic, such as from running out of memory.
   steps through the built program, and kills and watches others.
 - That an entry really is absent after exit 3, and that a restart keeps whatever a question showed
   with no warning.
-- That with any one file cut, zeroed, changed, missing or out of date, the season is either all there
-  or is refused and left as it is. And that a copy that was cut short is refused or warned of, unless
-  it has the whole season.
+- That with any one file cut, zeroed, changed, missing or out of date between commands, the season is
+  either all there or is refused and left as it is. And that a copy that was cut short is refused or
+  warned of, unless it has the whole season.
 - Reading the command line and a plan's file, which includes refusing an option that's given twice and
   giving the right line, and turning the other commands into entries.
 - The rest of each report, such as `fit`'s list, the audit's list of entries, and which entry a failed
