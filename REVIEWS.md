@@ -76,3 +76,44 @@ Each of these was seen. README.md or NOTES.md names the first five.
   and left as it was. README.md's way to recover with no backup works if the lost file was the idle one,
   and is refused otherwise.
 - Plans of 10,000 steps took under a second. One of 100 MB took 2 s, and one of a million steps 23 s.
+
+## 2027-01-07, a second look, at 6719553
+No new bug was found. The code hasn't changed since the review above, so its bug and its gaps stand.
+
+### For the owner to decide
+Each of these was seen.
+1. **Another logbook's file passes for this one's.** Install a set that's rated for 1,000 lb, and copy
+   the folder. Hang 900 lb in the original and 20 lb in the copy, and put the copy's rail.0 in the
+   original. With no warning, the audit passes, `out` lists nothing, and `fit 700` offers the set. A
+   file with more entries, such as last season's, only gets `a restart may lose what follows entry 2`,
+   and the next change ends that. README.md says that the tally is a count, but also that with any one
+   file "changed" the season is all there or is refused. Should such a file be refused?
+2. **With no backup, one bad bit shuts the crew out of the whole season.** In a logbook of 100 entries,
+   flip a bit in entry 98. `audit` says only `the journal is damaged`, and README.md's way to recover
+   ends the same way. Nothing shows the 97 sound entries. Should there be a way to read them?
+3. **In a plan, the wrong kind of quotes makes a new name.** With `wall` hung and `Lear` open, the steps
+   `hang 1 'wall' 400` and `opening “Lear”` are both logged, with their quotes. The wall counts twice,
+   and `changes` counts from the second opening. A shell would have dropped the first pair, and an
+   editor may put in the second. Should a word in such quotes be refused?
+4. **After exit 4, `status` doesn't warn that a missing entry may come back.** If an entry's sync
+   fails, and so does the sync of its removal, `status` shows the rail without it, and no warning. A
+   power cut could still bring it back, though that wasn't tried. README.md says to look again after a
+   restart only if `status` shows the entry. Should it say so either way?
+
+### Tried, with nothing wrong
+- 2,466 runs that stopped an audit, a change or a first `install` at each file call in turn, while other
+  commands logged entries, made up to three checkpoints, failed or were killed. No confirmed entry was
+  lost, and no audit saw part of a plan or waited for a change.
+- 5,511 runs of changes and questions with nine kinds of error at each file call, some of which lasted
+  for the rest of the command. The exit code never misled, and no question changed a file. A disk with
+  no locks is refused, and a change behind a stalled one gave up after 19 s.
+- 800 folders that mixed rail.0, rail.1 and rail.tally from seven moments of one season, or lacked some.
+  None was used with fewer entries than its tally, or with more and no warning.
+- Logbooks of some 460 entries from builds of b8b4890, e961da9, c2b2862 and 5eda509, some with names
+  alike. Each answered as before, and passed its audit (rule 13). After a weighing, each old build
+  refused its logbook and left it as it was.
+- Some 11,700 pairs of names, against Python's Unicode tables. They agreed on which are alike.
+- Odd folder names, misplaced and misspelled options, a plan's byte order marks and stray bytes, and
+  the largest weights and counts.
+- A season of 900,000 entries, with 200,000 pieces on one pipe and 100,000 sets. Each question took
+  about a second or less.
