@@ -602,9 +602,7 @@ test "a plan does what its steps do one by one, and what --try foretold" (sample
   set_time_limit(120s)
   sim.set_max_delay(0ms)  // So that every entry has the same time.
   with_rail(() => {
-    for name in log_files + ["rail.tally"] {
-      write_file("twin/{name}", read_file_bytes("book/{name}") else panic("it has been written"))
-    }
+    copy_folder("book", "twin")
 
     // The plan keeps the steps that the twin accepts. One that it refuses is tried as a last step.
     var plan = "", entries = List<Text>()
@@ -1155,6 +1153,62 @@ test "a logbook that has lost its last entry is refused, and left as it is" with
     remove_file(tally_file)
     expect run_command("book hang 1 wall 200").stdout.starts_with("entry 4: ")
     expect printed("out")[1].ends_with("200 lb pipe-heavy  OUT OF WEIGHT")
+  })
+}
+
+// Runs a command that has to wait its turn, behind one that has the logbook open until `meanwhile`
+// returns.
+fn run_after_wait(command: Str, meanwhile: fn(edit logbook.Logbook)) -> CommandResult {
+  waiting = main_host().run_function(() => {
+    var book = logbook.open("book")
+    started = start_command("book {command}")
+    expect started.wait_for_exit(1s) is none
+    meanwhile(edit book)
+    started
+  })
+
+  exit_code = waiting.wait_for_exit(1m) else panic("it has had its turn")
+  CommandResult { exit_code, stdout: waiting.stdout(), stderr: waiting.stderr() }
+}
+
+fn contents(path: Str) -> List<u8> { read_file_bytes(path) else panic("it has been written") }
+
+fn copy_folder(from: Str, to: Str) {
+  for name in log_files + ["rail.tally"] { write_file("{to}/{name}", contents("{from}/{name}")) }
+}
+
+// Runs a scene on a logbook with one empty set, and a copy of it in the folder "copy".
+fn with_copy(scene: fn()) {
+  scenarios.run(main, autostart: false, () => {
+    log(["install 1 --rating 1000 --capacity 30 --brick 25 --tolerance 15"])
+    copy_folder("book", "copy")
+    scene()
+  })
+}
+
+fn damaged(reason: Str) -> CommandResult {
+  stderr = "flyrail: the logbook in book is damaged: {reason}. Restore a backup\n"
+  CommandResult { exit_code: 3, stderr }
+}
+
+test "a change that waits its turn is refused if entries have been lost meanwhile" with scenarios {
+  with_copy(() => {
+    log(["hang 1 wall 400", "hang 1 border 500"])
+    whole = contents("book/rail.0")
+    cut = copy whole[..whole.find_bytes("border") else panic("it was logged")]
+    (left, last) = each((contents("copy/rail.0"), 1), (cut, 2))
+
+    refusal = damaged("it ends at entry {last}, but entry 3 was confirmed")
+    result = run_after_wait("bricks 1 --add 1", _ => {
+      write_file("book/rail.0", left)
+      expect run_command("book out") == refusal
+    })
+
+    expect result == refusal
+    expect contents("book/rail.0") == left
+    for command in ["audit", "fit 700", "bricks 1 --add 1"] {
+      expect run_command("book {command}") == refusal
+    }
   })
 }
 
