@@ -4,7 +4,7 @@ import sim
 import tasks
 import rigging/forgeries { forged }
 import rigging/lineset { Lineset }
-import rigging/measures { Limits }
+import rigging/measures { Limits, Name }
 import rigging/season { Entry, Event, Season }
 import server/scenarios {
   CommandResult, check_all_or_nothing, check_concurrent, main_host, move_clock, power_loss,
@@ -1208,6 +1208,70 @@ test "a change that waits its turn is refused if entries have been lost meanwhil
     expect contents("book/rail.0") == left
     for command in ["audit", "fit 700", "bricks 1 --add 1"] {
       expect run_command("book {command}") == refusal
+    }
+  })
+}
+
+// A change makes fewer file operations than this.
+const last_operation = 120
+
+type Mishap = older | halved | emptied | removed
+
+// The folder "copy" has the older files.
+fn spoil(name: Str, mishap: Mishap) {
+  path = "book/{name}"
+  whole = contents(path)
+  end = whole.find_last_where(byte => byte != 0) else 0
+  match mishap {
+    :older => write_file(path, contents("copy/{name}"))
+    :halved => write_file(path, whole[..end / 2])
+    :emptied => write_file(path, [])
+    :removed => remove_file(path)
+  }
+}
+
+test "whatever becomes of a file while a change waits, it's refused just if a question is"
+    with scenarios {
+  set_time_limit(120s)
+  command = each("bricks 1 --add 1", "install 2 {hardware}")
+  piece = each(Text("wall"), long_name)
+  (name, mishap) = (each(log_files + ["rail.tally"]), each(Mishap.all))
+  with_copy(() => {
+    var answer = CommandResult {}, left = saved_files()
+    result = run_after_wait(command, (edit book) => {
+      // This entry is confirmed after the waiting change has first read the logbook.
+      book.record([:log(:change(1, :hang(Name(piece), 900, 0)))], Clock.now())
+      spoil(name, mishap)
+      (answer, left) = (run_command("book out"), saved_files())
+    })
+
+    if answer.exit_code == 0 {
+      expect result.exit_code == 0 and result.stdout.starts_with("entry 3: ")
+    } else {
+      expect result == answer and saved_files() == left
+    }
+  })
+}
+
+test "whenever a change meets a spoiled file, the season is all there or stays refused"
+    with scenarios {
+  set_time_limit(120s)
+  (operation, mishap) = (each(1..=last_operation), each(Mishap.all))
+  with_copy(() => {
+    log(["hang 1 wall 400", "hang 1 border 500"])
+    (change, spoiled) = sim.pause_at_file_operation(
+      operation,
+      1m,
+      () => run_command("book bricks 1 --add 1"),
+      _ => spoil("rail.0", mishap),
+    )
+
+    if operation == last_operation { expect spoiled is none }  // So no operation was left out.
+    look = run_command("book status 1")
+    if look.exit_code == 0 {
+      expect change.exit_code == 0 and look.stdout.starts_with("set 1: pipe 900 lb, 1 brick,")
+    } else {
+      expect look.exit_code == 3 and run_command("book bricks 1 --add 1").exit_code == 3
     }
   })
 }

@@ -52,6 +52,14 @@ pub fn open(folder: Path) -> Logbook fails Trouble {
 // This makes any file that's missing, and cuts off a broken end. So read the logbook first, or a
 // mistyped folder would get a log of its own, and a damaged one would be written over.
 fn open_log(folder: Path) -> Logbook fails Trouble {
+  // The season that will be written to has all that was tallied by the time that the log was held.
+  claim if succeeds { wal.open_blocking returned _ }
+  claim if succeeds {
+    after wal.open_blocking returned _ {
+      any tally.load returned tallied { result.season.entries.size >= (tallied else 0) }
+    }
+  }
+
   when_free(() => {
     var season = Season.new()
     var log = wal.open_blocking(folder, log_name, saved => records.replay(edit season, saved))
