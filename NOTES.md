@@ -29,6 +29,9 @@
 16. `plan --try` changes no file, and foretells exactly what the plan would do to that rail.
 17. Once a weighing is confirmed, the set's load counts that piece just once, at its new weight.
 18. A weighing changes no other piece, and no earlier entry.
+19. A change never makes a logbook that has lost confirmed entries look sound. It goes by the logbook
+    as it is at its turn.
+20. A sound logbook is never called damaged, whenever a crash or another command comes.
 
 ## Other rules
 - Sets are numbered from 1. A set stays on the rail for the season, and a new season is a new folder.

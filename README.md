@@ -119,6 +119,15 @@ If one of the two is missing, or they hold fewer sound entries than the tally, o
 read, every command says so and changes nothing. If the tally is missing, commands carry on with a
 warning, until a change starts a new one. A copy that gives that warning may have been cut short.
 
+A change that has to wait checks all that again at its turn. It's also refused if the whole folder
+was taken back to fewer entries while it waited.
+
+**The limit is a file that's replaced while an entry is being written,** from when a change has made
+its last check until it ends, which can be seconds for a long plan. That change may be confirmed and
+yet be lost with the file, and later commands then refuse the logbook. A backup that's restored at
+that moment can be spoiled too, and has to be restored again. So replace or restore files only while
+no command is running.
+
 With no backup to restore, copy the folder, remove the copy's rail.tally, put an empty file in the
 place of a missing rail.0 or rail.1, and audit the copy. If it passes, log again whatever the crew
 did after its last entry.
@@ -164,10 +173,9 @@ checkpoint, which is a copy of the whole season so far.
 - After any run of changes and checkpoints, replaying their records gives the rail and the history
   that were confirmed, and that season passes an audit. A checkpoint includes the change that was just
   saved. Handing a checkpoint to the log is only tested.
-- When a command first reads the logbook, it stops if there are fewer entries than the tally has, and
-  warns if there are more. **Damage that comes after that first read isn't covered.** A change that's
-  already running, or waiting its turn, can write to the damaged logbook and lower the tally, which
-  hides the loss (see REVIEWS.md). So replace or restore files only while no command is running.
+- When a command reads the logbook, it stops if there are fewer entries than the tally has, and warns
+  if there are more. Once a change holds the log, it reads the tally again, and stops unless the season
+  that it would add to has as many.
 - The tally is set to the last entry's number, and only once the log has accepted that entry. Reading
   and writing the tally's file are only tested.
 - `audit`, `status`, `out`, `changes`, `fit` and `plan --try` never open the logbook for writing.
@@ -204,6 +212,8 @@ checkpoint, which is a copy of the whole season so far.
 - That with any one file cut, zeroed, changed, missing or out of date between commands, the season is
   either all there or is refused and left as it is. And that a copy that was cut short is refused or
   warned of, unless it has the whole season.
+- That a change leaves the files as they are if one was damaged while it waited, and that it hides no
+  loss if rail.0 is damaged at any of its file operations.
 - Reading the command line and a plan's file, which includes refusing an option that's given twice and
   giving the right line, and turning the other commands into entries.
 - The rest of each report, such as `fit`'s list, the audit's list of entries, and which entry a failed

@@ -1212,6 +1212,34 @@ test "a change that waits its turn is refused if entries have been lost meanwhil
   })
 }
 
+test "a waiting change is refused if the tally has gone back with the entries" with scenarios {
+  has_tally = each(true, false)
+  with_copy(() => {
+    log(["hang 1 wall 400"])
+    var left = saved_files()
+    result = run_after_wait("bricks 1 --add 1", _ => {
+      copy_folder("copy", "book")
+      if not has_tally { remove_file(tally_file) }
+      left = saved_files()
+    })
+
+    stderr = "flyrail: the logbook in book was restored or damaged while this change waited. "
+      + "Check that it has its latest entries\n"
+    expect result == CommandResult { exit_code: 3, stderr } and saved_files() == left
+
+    // What's there now is a backup, or a logbook that's being recovered with none.
+    expect run_command("book hang 1 wall 400").stdout.starts_with("entry 2: ")
+  })
+}
+
+test "a change gives up if it hasn't had its turn in 20 s" with scenarios {
+  with_copy(() => {
+    result = run_after_wait("bricks 1 --add 1", _ => { _ = tasks.sleep(20s) })
+    stderr = "flyrail: the logbook in book is busy with another command. Try again\n"
+    expect result == CommandResult { exit_code: 3, stderr }
+  })
+}
+
 // A change makes fewer file operations than this.
 const last_operation = 120
 

@@ -68,6 +68,10 @@ pub fn report_trouble(folder: Str, trouble: Trouble) -> u8 {
       loss = "it ends at entry {found}, but entry {confirmed} was confirmed"
       report(3, "the logbook in {folder} is damaged: {loss}. Restore a backup")
     }
+    :replaced => {
+      cause = "was restored or damaged while this change waited"
+      report(3, "the logbook in {folder} {cause}. Check that it has its latest entries")
+    }
     :busy => report(3, "the logbook in {folder} is busy with another command. Try again")
     :unreadable(e) => report(3, "can't open the logbook in {folder}: {e}")
     :not_saved(e) => report(3, "nothing was recorded: {e}")

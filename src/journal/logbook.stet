@@ -17,17 +17,26 @@ const second_file: Text = "{log_name}.1"
 // This is a few hundred entries. A season is too short to reach the log's own default.
 const checkpoint_bytes = 16 * 1024
 
+const longest_wait = 20s
+
 pub type Trouble =
   | no_logbook
   | missing_file(name: Text)
   | lost_entries(found: Size, confirmed: Size)
+  // It lacks entries that were confirmed when a change began to wait, as does its tally.
+  | replaced
   | busy
   | unreadable(error.Error)
   | not_saved(error.Error)
   | maybe_saved(error.Error)  // The disk failed, and the entry couldn't be taken back out.
 
 // While one is open, no other process can write to its folder's log.
-pub unique type Logbook { pub readonly season: Season, folder: Path, log: wal.BlockingLog }
+pub unique type Logbook {
+  pub readonly season: Season,
+  folder: Path,
+  log: wal.BlockingLog,
+  turn: io.Lock?,
+}
 
 // If the steps that it's wanted for would be refused, it starts no logbook.
 pub fn open_or_create(folder: Path, steps: [Step] = []) -> Logbook fails RefusedStep | Trouble {
@@ -49,8 +58,9 @@ pub fn open(folder: Path) -> Logbook fails Trouble {
   book
 }
 
-// This makes any file that's missing, and cuts off a broken end. So read the logbook first, or a
-// mistyped folder would get a log of its own, and a damaged one would be written over.
+// This makes any file that's missing, cuts off a broken end, and empties the file that seems older.
+// So read the logbook first, or a mistyped folder would get a log of its own, and a damaged one
+// would be written over.
 fn open_log(folder: Path) -> Logbook fails Trouble {
   // The season that will be written to has all that was tallied by the time that the log was held.
   claim if succeeds { wal.open_blocking returned _ }
@@ -60,12 +70,36 @@ fn open_log(folder: Path) -> Logbook fails Trouble {
     }
   }
 
-  when_free(() => {
-    var season = Season.new()
-    var log = wal.open_blocking(folder, log_name, saved => records.replay(edit season, saved))
-    log.set_checkpoint_size(checkpoint_bytes)
-    Logbook { season, folder, log }
+  turn = take_turn(folder)
+  (season, log) = when_free(() => {
+    var replayed = Season.new()
+    var opened = wal.open_blocking(folder, log_name, saved => records.replay(edit replayed, saved))
+    opened.set_checkpoint_size(checkpoint_bytes)
+    (replayed, opened)
   })
+
+  check_against(load_tally(folder), season)
+  Logbook { season, folder, log, turn }
+}
+
+// The log has a lock of its own, but can't be waited for without being opened. So changes wait for
+// the folder's, and one that had to wait reads the logbook again. It's none if there's no folder
+// yet.
+fn take_turn(folder: Path) -> io.Lock? fails Trouble {
+  lock(folder, 0s) catch :busy {
+    earlier = load_tally(folder)
+    turn = lock(folder, longest_wait)
+    (season, _) = checked_season(folder)
+    check_against(earlier, season) catch _ { fail Trouble.replaced }
+    turn
+  }
+}
+
+fn lock(folder: Path, wait: Duration) -> io.Lock? fails Trouble {
+  io.lock("{folder}/", wait) catch e {
+    if e.reason is :missing { return none }
+    fail if e.reason is :busy { Trouble.busy } else { Trouble.unreadable(error.other("{e}")) }
+  }
 }
 
 // Returns once all of the steps' entries are on disk, as one record.
@@ -135,23 +169,9 @@ pub fn whole_season(folder: Path) -> Season fails Trouble {
     any tally.load returned tallied { result.entries.size == (tallied else 0) }
   }
 
-  // In the opposite order, an entry that's saved between the two would seem to have been lost.
-  claim before wal.read(_, _, _) { tally.load returned _ }
-
-  check_no_file_is_lost(folder)
-  tallied = tally.load(folder) catch e { fail Trouble.unreadable(e) }
-  season = when_free(() => {
-    var replayed = Season.new()
-    wal.read(folder, log_name, saved => records.replay(edit replayed, saved))
-    replayed
-  }) catch :no_logbook {
-    Season.new()
-  }
-
+  (season, tallied) = checked_season(folder)
   found = season.entries.size
   match tallied {
-    some(confirmed) if found < confirmed => fail Trouble.lost_entries(found, confirmed)
-
     // A command was interrupted, or is still at work, so its entry may be only in memory.
     some(confirmed) => if found > confirmed { tally.warn_of_later_entries(confirmed) }
 
@@ -161,6 +181,35 @@ pub fn whole_season(folder: Path) -> Season fails Trouble {
   }
 
   season
+}
+
+// Returns the season with its tally, and warns of nothing.
+fn checked_season(folder: Path) -> (Season, Size?) fails Trouble {
+  // In the opposite order, an entry that's saved between the two would seem to have been lost.
+  claim before wal.read(_, _, _) { tally.load returned _ }
+
+  check_no_file_is_lost(folder)
+  tallied = load_tally(folder)
+  season = when_free(() => {
+    var replayed = Season.new()
+    wal.read(folder, log_name, saved => records.replay(edit replayed, saved))
+    replayed
+  }) catch :no_logbook {
+    Season.new()
+  }
+
+  check_against(tallied, season)
+  (season, tallied)
+}
+
+fn load_tally(folder: Path) -> Size? fails Trouble {
+  tally.load(folder) catch e { fail Trouble.unreadable(e) }
+}
+
+fn check_against(tallied: Size?, season: Season) fails Trouble {
+  confirmed = tallied else return
+  found = season.entries.size
+  if found < confirmed { fail Trouble.lost_entries(found, confirmed) }
 }
 
 // The log makes both of its files before it writes to either, and never removes one. Left to
