@@ -1093,6 +1093,20 @@ fn saved_files() -> List<List<u8>?> {
   log_files.map(name => read_file_bytes("book/{name}")) + [read_file_bytes(tally_file)]
 }
 
+const every_command: List<Text> = [
+  "out",
+  "status",
+  "audit",
+  "changes 1",
+  "fit 5",
+  "bricks 2 --add 1",
+  "opening Hamlet",
+  "install 3 {hardware}",
+  "move 1 drop 2",
+  "plan plan.txt",
+  "plan plan.txt --try",
+]
+
 test "every command says which file is missing, and none touches the other" with scenarios {
   has_checkpoint = each(false, true)
   lost = each(log_files)
@@ -1105,19 +1119,7 @@ test "every command says which file is missing, and none touches the other" with
     left = saved_files()
 
     stderr = "flyrail: the logbook in book is damaged: {lost} is missing. Restore a backup\n"
-    for command in [
-      "out",
-      "status",
-      "audit",
-      "changes 1",
-      "fit 5",
-      "bricks 2 --add 1",
-      "opening Hamlet",
-      "install 3 {hardware}",
-      "move 1 drop 2",
-      "plan plan.txt",
-      "plan plan.txt --try",
-    ] {
+    for command in every_command {
       expect run_command("book {command}") == CommandResult { exit_code: 3, stderr }
       expect saved_files() == left
     }
@@ -1301,6 +1303,35 @@ test "whenever a change meets a spoiled file, the season is all there or stays r
     } else {
       expect look.exit_code == 3 and run_command("book bricks 1 --add 1").exit_code == 3
     }
+  })
+}
+
+test "another logbook's file is refused by every command, however many entries it has"
+    with scenarios {
+  more = each(0, 3)
+  with_copy(() => {
+    log(["hang 1 wall 900"])
+    for command in ["hang 1 wall 20"] + List.filled(more, "bricks 1 --add 1") {
+      expect run_command("copy {command}").exit_code == 0
+    }
+
+    refusal = damaged("its entries up to entry 2 aren't the ones that were confirmed")
+    swap_in = contents("copy/rail.0")
+    expect run_after_wait("bricks 1 --add 1", _ => write_file("book/rail.0", swap_in)) == refusal
+    expect contents("book/rail.0") == swap_in
+
+    write_file("plan.txt", "install 3 {hardware}")
+    left = saved_files()
+    for command in every_command {
+      expect run_command("book {command}") == refusal
+      expect saved_files() == left
+    }
+
+    // This is README.md's last resort.
+    remove_file(tally_file)
+    expect run_command("book audit").exit_code == 0
+    log(["weigh 1 wall 900"])
+    expect printed("fit 700") == ["no set can take 700 lb"]
   })
 }
 
