@@ -1,5 +1,6 @@
 import sim
 import system { FakeDisk }
+import tasks
 import rigging/lineset { Lockout }
 import rigging/measures { Limits, Name }
 import rigging/season { Entry, Event, Refusal }
@@ -270,6 +271,39 @@ test "whatever becomes of one file, the season is all there, or is refused and l
   }
 
   expect found == confirmed and open("book").season == confirmed
+}
+
+type FewActs = List<(FewSets, Act)> where it.size <= 4
+
+// The two logbooks may differ only in the middle, or only in when their entries were made.
+test "with any one file from another logbook, the confirmed entries are read, or none are" (
+  start: FewActs,
+  ours: FewActs,
+  theirs: FewActs,
+  end: FewActs,
+  checkpointed: [Size; 2],
+  is_later: Bool,
+) {
+  sim.set_max_delay(0ms)  // So that every entry has the same time.
+  _ = log_season(start + theirs + end, checkpointed[0] % 8)
+  other_files = copy Fs.files
+  io.remove_tree("book")
+  if is_later { _ = tasks.sleep(1ms) }
+
+  (confirmed, _) = log_season(start + ours + end, checkpointed[1] % 8)
+  path = each(Fs.files.keys().sorted())
+  Fs.write_file(path, other_files[path])
+  left = copy Fs.files
+
+  found = read("book") catch _ {
+    expect open("book") fails
+    expect open_or_create("book") fails
+    expect Fs.files == left
+    return
+  }
+
+  expect found.entries.first_items(confirmed.entries.size) == confirmed.entries
+  expect open("book").season == found
 }
 
 test "a copy that was cut short never passes for the whole season without a word" (
