@@ -17,7 +17,8 @@
 6. An audit sees the whole season, and changes nothing.
 7. The chief is never told that a set can take a piece that it can't.
 8. The crew is never told that nothing was recorded when the entry may be in the logbook.
-9. A logbook that has fewer entries than its tally is never answered from, or written to.
+9. A logbook that doesn't begin with the very entries that were tallied is never answered from, or
+   written to. A tally from an earlier version only says how many there were.
 10. An entry that a restart could lose is never shown without a warning.
 11. A command that gives an option twice records nothing.
 12. No new entry opens a show again, or hangs a piece on its pipe again, under a name alike.

@@ -114,13 +114,17 @@ Once a plan or a move has been logged, a version from before there were plans ma
 The folder's files are readable only by whoever created them. To hand the logbook to an inspector,
 or to back it up, copy the whole folder between commands.
 
-The season moves between two files, rail.0 and rail.1, and rail.tally counts its confirmed entries.
-If one of the two is missing, or they hold fewer sound entries than the tally, or the tally can't be
-read, every command says so and changes nothing. If the tally is missing, commands carry on with a
-warning, until a change starts a new one. A copy that gives that warning may have been cut short.
+The season moves between two files, rail.0 and rail.1, and rail.tally has a count and a digest of its
+confirmed entries. If one of the two is missing, or they don't begin with the very entries that were
+tallied, or the tally can't be read, every command says so and changes nothing. If the tally is
+missing, commands carry on with a warning, until a change starts a new one. A copy that gives that
+warning may have been cut short.
+
+A tally from an earlier version has only the count, so another logbook's file can pass for its own
+until the next change. After that change, the earlier version refuses the logbook.
 
 A change that has to wait checks all that again at its turn. It's also refused if the whole folder
-was taken back to fewer entries while it waited.
+was replaced while it waited, by one that lacks entries that had been confirmed.
 
 **The limit is a file that's replaced while an entry is being written,** from when a change has made
 its last check until it ends, which can be seconds for a long plan. That change may be confirmed and
@@ -173,11 +177,12 @@ checkpoint, which is a copy of the whole season so far.
 - After any run of changes and checkpoints, replaying their records gives the rail and the history
   that were confirmed, and that season passes an audit. A checkpoint includes the change that was just
   saved. Handing a checkpoint to the log is only tested.
-- When a command reads the logbook, it stops if there are fewer entries than the tally has, and warns
-  if there are more. Once a change holds the log, it reads the tally again, and stops unless the season
-  that it would add to has as many.
-- The tally is set to the last entry's number, and only once the log has accepted that entry. Reading
-  and writing the tally's file are only tested.
+- When a command reads the logbook, it stops unless the season begins with as many entries as the
+  tally has, with the same digest, and warns if there are more. Once a change holds the log, it reads
+  the tally again, and stops unless that's so of the season that it would add to. That other entries
+  give another digest is only tested.
+- The tally is made from all of the season's entries, and only once the log has accepted the last.
+  Making it, and reading and writing its file, are only tested.
 - `audit`, `status`, `out`, `changes`, `fit` and `plan --try` never open the logbook for writing.
 
 ### Questions and the audit
@@ -212,6 +217,8 @@ checkpoint, which is a copy of the whole season so far.
 - That with any one file cut, zeroed, changed, missing or out of date between commands, the season is
   either all there or is refused and left as it is. And that a copy that was cut short is refused or
   warned of, unless it has the whole season.
+- That with any one file from another logbook, the confirmed entries are all there or the logbook is
+  refused.
 - That a change leaves the files as they are if one was damaged while it waited, and that it hides no
   loss if rail.0 is damaged at any of its file operations.
 - Reading the command line and a plan's file, which includes refusing an option that's given twice and
@@ -223,7 +230,8 @@ checkpoint, which is a copy of the whole season so far.
 
 Ranges, names and the log's checksums are checked at run time, as they're read. Nothing detects a
 whole folder that's out of date, or the loss of an entry that a crash or a failing disk kept out of
-the tally.
+the tally. Entries after the last one tallied are only warned of, even if they're from a copy of the
+folder that was carried on separately.
 
 ## The code
 - src/rigging has the rules, and can't reach the outside world. Its ledger.stet says what entries add

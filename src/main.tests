@@ -981,6 +981,11 @@ test "whatever fails, a first plan is there whole or there's no logbook" with sc
   })
 }
 
+fn has_tallied(entries: Size) -> Bool {
+  read_file(tally_file) is some(saved)
+    and saved.starts_with("\{\"entries\":{entries},\"digest\":\"")
+}
+
 const may_be_lost =
   "flyrail: a restart may lose what follows entry 3, until a change is confirmed\n"
 
@@ -999,7 +1004,7 @@ fn add_brick_on_failing_disk(passing: Int, failing: Size) -> Int {
     if has_power_failed { power_loss() }
     look = run_command("book status 2")
     is_kept = look.stdout.contains("1 brick,")
-    is_unconfirmed = is_kept and read_file(tally_file) != `{"entries":4}`
+    is_unconfirmed = is_kept and not has_tallied(4)
     expect (look.exit_code, look.stderr) == (0, if is_unconfirmed { may_be_lost } else { "" })
     if not is_kept { expect printed("audit") == before }
     match result.exit_code {
@@ -1335,6 +1340,31 @@ test "another logbook's file is refused by every command, however many entries i
   })
 }
 
+test "a tally that only has a count works as before, and protects from the next change on"
+    with scenarios {
+  with_copy(() => {
+    log(["hang 1 wall 900"])
+    audit = printed("audit")
+    write_file(tally_file, `{"entries":3}`)
+    expect run_command("book out") == damaged("it ends at entry 2, but entry 3 was confirmed")
+    write_file(tally_file, `{"entries":2}`)
+    expect printed("audit") == audit
+
+    // The two end with the same entry.
+    expect printed("opening Lear") == ["entry 3: Lear opened"]
+    for command in ["hang 1 wall 20", "opening Lear"] {
+      expect run_command("copy {command}").exit_code == 0
+    }
+
+    write_file("book/rail.0", contents("copy/rail.0"))
+    expect run_command("book out")
+      == damaged("its entries up to entry 3 aren't the ones that were confirmed")
+
+    copy_folder("copy", "book")
+    expect printed("audit") == run_command("copy audit").stdout.lines().map(line => Text(line))
+  })
+}
+
 test "a logbook with no tally is used with a warning, until a change starts one" with scenarios {
   with_rail(() => {
     stdout = run_command("book audit").stdout
@@ -1345,7 +1375,7 @@ test "a logbook with no tally is used with a warning, until a change starts one"
 
     expect run_command("book opening Hamlet")
       == CommandResult { stdout: "entry 4: Hamlet opened\n", stderr }
-    expect read_file(tally_file) == `{"entries":4}`
+    expect has_tallied(4)
     expect printed("out") == ["no set is out of weight"]
   })
 }

@@ -62,12 +62,11 @@ fn mistake_in_step(mistake: Mistake) -> Text {
 pub fn report_trouble(folder: Str, trouble: Trouble) -> u8 {
   match trouble {
     :no_logbook => report(3, "there's no logbook in {folder}. Installing a set starts one")
-    :missing_file(name) =>
-      report(3, "the logbook in {folder} is damaged: {name} is missing. Restore a backup")
-    :lost_entries(found, confirmed) => {
-      loss = "it ends at entry {found}, but entry {confirmed} was confirmed"
-      report(3, "the logbook in {folder} is damaged: {loss}. Restore a backup")
-    }
+    :missing_file(name) => report_damage(folder, "{name} is missing")
+    :lost_entries(found, confirmed) =>
+      report_damage(folder, "it ends at entry {found}, but entry {confirmed} was confirmed")
+    :other_entries(last) =>
+      report_damage(folder, "its entries up to entry {last} aren't the ones that were confirmed")
     :replaced => {
       cause = "was restored or damaged while this change waited"
       report(3, "the logbook in {folder} {cause}. Check that it has its latest entries")
@@ -78,6 +77,10 @@ pub fn report_trouble(folder: Str, trouble: Trouble) -> u8 {
     :maybe_saved(e) =>
       report(4, "the entry may have been recorded, so look before you repeat it: {e}")
   }
+}
+
+fn report_damage(folder: Str, damage: Str) -> u8 {
+  report(3, "the logbook in {folder} is damaged: {damage}. Restore a backup")
 }
 
 pub fn report_discrepancy(found: Discrepancy) -> u8 {

@@ -8,7 +8,7 @@ import rigging/changeover { RefusedStep, Step }
 import rigging/season { Season }
 import server/wal
 import ./records
-import ./tally
+import ./tally { Tally }
 
 const log_name = "rail"
 const first_file: Text = "{log_name}.0"
@@ -23,6 +23,7 @@ pub type Trouble =
   | no_logbook
   | missing_file(name: Text)
   | lost_entries(found: Size, confirmed: Size)
+  | other_entries(confirmed: Size)
   // It lacks entries that were confirmed when a change began to wait, as does its tally.
   | replaced
   | busy
@@ -66,7 +67,7 @@ fn open_log(folder: Path) -> Logbook fails Trouble {
   claim if succeeds { wal.open_blocking returned _ }
   claim if succeeds {
     after wal.open_blocking returned _ {
-      any tally.load returned tallied { result.season.entries.size >= (tallied else 0) }
+      any tally.load returned tallied { has_all(result.season, tallied) }
     }
   }
 
@@ -131,7 +132,7 @@ pub fn Logbook.record(edit self, steps: [Step], at: Moment) fails RefusedStep | 
   claim if succeeds { tally.save called }
   claim before tally.save(_, entries) {
     wal.BlockingLog.append returned _
-      and any changeover.outcome returned now { entries == now.entries.size }
+      and any changeover.outcome returned now { entries == now.entries }
   }
 
   pending = changeover.begin(@season, steps, at)
@@ -141,7 +142,7 @@ pub fn Logbook.record(edit self, steps: [Step], at: Moment) fails RefusedStep | 
   }
 
   pending.commit(edit @season)
-  tally.save(@folder, @season.entries.size)
+  tally.save(@folder, @season.entries)
 
   // This comes after the commit, or the checkpoint would leave the entries out.
   @log.checkpoint_if_due(put => put(records.encode_checkpoint(@season)))
@@ -162,16 +163,16 @@ pub fn read(folder: Path) -> Season fails Trouble {
 // Reads as `read` does, but the season has no entries if there's no log.
 pub fn whole_season(folder: Path) -> Season fails Trouble {
   claim if succeeds {
-    any tally.load returned tallied { result.entries.size >= (tallied else 0) }
+    any tally.load returned tallied { has_all(result, tallied) }
   }
 
   claim if succeeds and Log.line never called {
-    any tally.load returned tallied { result.entries.size == (tallied else 0) }
+    any tally.load returned tallied { result.entries.size == (tallied?.entries else 0) }
   }
 
   (season, tallied) = checked_season(folder)
   found = season.entries.size
-  match tallied {
+  match tallied?.entries {
     // A command was interrupted, or is still at work, so its entry may be only in memory.
     some(confirmed) => if found > confirmed { tally.warn_of_later_entries(confirmed) }
 
@@ -184,7 +185,7 @@ pub fn whole_season(folder: Path) -> Season fails Trouble {
 }
 
 // Returns the season with its tally, and warns of nothing.
-fn checked_season(folder: Path) -> (Season, Size?) fails Trouble {
+fn checked_season(folder: Path) -> (Season, Tally?) fails Trouble {
   // In the opposite order, an entry that's saved between the two would seem to have been lost.
   claim before wal.read(_, _, _) { tally.load returned _ }
 
@@ -202,14 +203,26 @@ fn checked_season(folder: Path) -> (Season, Size?) fails Trouble {
   (season, tallied)
 }
 
-fn load_tally(folder: Path) -> Size? fails Trouble {
+fn load_tally(folder: Path) -> Tally? fails Trouble {
   tally.load(folder) catch e { fail Trouble.unreadable(e) }
 }
 
-fn check_against(tallied: Size?, season: Season) fails Trouble {
-  confirmed = tallied else return
+fn check_against(tallied: Tally?, season: Season) fails Trouble {
+  claim succeeds == has_all(season, tallied)
+
+  Tally { entries: confirmed, digest } = tallied else return
   found = season.entries.size
   if found < confirmed { fail Trouble.lost_entries(found, confirmed) }
+  if digest is some(expected) and tally.digest(season.entries[..confirmed]) != expected {
+    fail Trouble.other_entries(confirmed)
+  }
+}
+
+// The season begins with the entries that were tallied, as far as the tally can tell.
+spec fn has_all(season: Season, tallied: Tally?) -> Bool {
+  Tally { entries, digest } = tallied else return true
+  entries <= season.entries.size
+    and (digest is none or digest == tally.digest(season.entries[..entries]))
 }
 
 // The log makes both of its files before it writes to either, and never removes one. Left to

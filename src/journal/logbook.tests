@@ -38,7 +38,7 @@ test "several steps are one record, and none is kept if one is refused" {
   wal.ended(book.log)
   Disk.restart(0)
   expect book.season.entries.size == 2 and read("book") == book.season
-  expect count_records() == 1 and tally.load("book") == 2
+  expect count_records() == 1 and tally.load("book")?.entries == 2
 }
 
 fn count_records() -> Int {
@@ -126,6 +126,25 @@ fn event_for(set: FewSets, act: Act) -> Event {
     :release => :change(set, :release)
     :opening(show) => :opening(show.text)
   }
+}
+
+// If a change to a saved type breaks this, the old entries have to go on being digested as they
+// were.
+test "the digest of every kind of entry is the one that logbooks already have" {
+  acts: List<Act> = [
+    :install,
+    :hang(:drop),
+    :weigh(:drop),
+    :strike(:drop),
+    :add_brick,
+    :rerate,
+    :lock_out,
+    :release,
+    :opening(:leko),
+  ]
+  entries =
+    acts.map(act => Entry { at: Moment.from_ms(1_800_000_000_123), event: event_for(1, act) })
+  expect tally.digest(entries) == "6e09f438a2550e1a50156c223279c12f56c6ff269a40eb02c4d860d480ad9301"
 }
 
 type Outcome = confirmed | refused | denied | unknown

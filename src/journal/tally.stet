@@ -1,32 +1,51 @@
-// How many entries have been confirmed, kept in a file beside the log. The log can't tell that it
-// has lost its end, since that looks just like a write that a crash cut short.
+// Which entries have been confirmed, kept in a file beside the log. The log can't tell that it has
+// lost its end, since that looks just like a write that a crash cut short. Nor can it tell another
+// logbook's file from its own.
 //
 // The tally is saved after the entry, so it may be behind the log, but is never ahead of it.
+import bytes
+import codec
 import error
 import io
 import json { Json }
+import sha256
+import rigging/season { Entry }
 
 const file_name = "rail.tally"
 
-data Tally { entries: Size }
+// A tally from an earlier version has no digest.
+internal data Tally { entries: Size, digest: Text? }
 
 Tally is Json { is_saved = true }
 
+// This is of the entries and not of the log's files, so a checkpoint doesn't change it. It must
+// never change for entries that have been logged, or their logbook would be called damaged.
+internal fn digest(entries: [Entry]) -> Text {
+  var hash = sha256.Sha256.new(), encoded = List<u8>()
+  for entry in entries {
+    encoded.clear()
+    bytes.encode_to(entry, edit encoded)
+    hash.add(encoded)
+  }
+
+  codec.hex(hash.digest())
+}
+
 // It's none if the logbook has no tally.
-internal fn load(folder: Path) -> Size? fails error.Error {
+internal fn load(folder: Path) -> Tally? fails error.Error {
   saved = io.read("{folder}/{file_name}") catch e {
     if e.reason is :missing { return none }
     fail error.other("{e}")
   }
 
-  tally = json.decode_saved<Tally>(saved) catch _ { fail error.other("{file_name} is damaged") }
-  tally.entries
+  json.decode_saved<Tally>(saved) catch _ { fail error.other("{file_name} is damaged") }
 }
 
 // The entries are on disk by now, and stay recorded whatever happens here. So a failure is only
 // logged, and the next entry's tally makes up for it.
-internal fn save(folder: Path, entries: Size) {
-  io.save_private("{folder}/{file_name}", json.encode(Tally { entries })) catch e {
+internal fn save(folder: Path, entries: [Entry]) {
+  tally = Tally { entries: entries.size, digest: digest(entries) }
+  io.save_private("{folder}/{file_name}", json.encode(tally)) catch e {
     Log.line("flyrail: the entry is recorded, but the logbook's tally may not be: {e}")
   }
 }

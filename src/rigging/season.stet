@@ -22,6 +22,8 @@ pub fn Event.set(self) -> SetNumber? {
 // The time is only for people to read. An entry's place in the season is what orders it.
 pub data Entry { at: Moment, event: Event }
 
+pub Entry is Bytes
+
 pub type Season {
   pub readonly sets: Map<SetNumber, Lineset> = Map(),
   pub readonly entries: List<Entry> = [],
