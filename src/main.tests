@@ -551,6 +551,30 @@ test "a weighing is refused whole if it would break a limit, even the rating" wi
   })
 }
 
+const overload_advice = "This isn't recorded, so don't go by out or fit for this set. "
+  + "Take load off, log that, and weigh again"
+
+test "a weighing that's over the rating says what the pipe really carries" with scenarios {
+  scenarios.run(main, autostart: false, () => {
+    log([
+      "install 1 --rating 500 --capacity 30 --brick 25 --tolerance 15",
+      "hang 1 'castle wall' 400 --add 16",
+      "hang 1 border 50 --add 2",
+    ])
+    expect_refused(
+      "weigh 1 'castle wall' 490",
+      "set 1: with castle wall at 490 lb the pipe carries 540 lb, 40 lb over its rating of 500 lb. "
+        + overload_advice,
+    )
+    expect_failed_plan(
+      "hang 1 leko 17.5\nweigh 1 \"castle wall\" 432.6 --add 2\n",
+      1,
+      "line 2: refused: set 1: with castle wall at 432.6 lb the pipe carries 500.1 lb, "
+        + "0.1 lb over its rating of 500 lb. {overload_advice}",
+    )
+  })
+}
+
 test "a weighing leaves the earlier entries as they were, and a lockout in place" with scenarios {
   with_rail(() => {
     log(["lockout 1 Hamlet --heavy pipe --up-to 50", "opening Hamlet"])
