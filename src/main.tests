@@ -575,6 +575,41 @@ test "a weighing that's over the rating says what the pipe really carries" with 
   })
 }
 
+type Tenths = Int where 1 <= it
+
+fn figure(tenths: i128) -> Text {
+  if tenths % 10 == 0 { "{tenths / 10}" } else { "{tenths / 10}.{tenths % 10}" }
+}
+
+test "any weighing gives the pipe's real load, whether it's recorded or not" (
+  pair: [Tenths; 2],
+  weighed: Tenths,
+  is_heaviest: Bool,
+) with scenarios {
+  (border, rating) = (i128(min(pair[0], pair[1])), i128(max(pair[0], pair[1])))
+  weight = i128(if is_heaviest { Int.max_value() } else { weighed })
+  if border == rating { return }  // There's no room for the wall.
+
+  load = border + weight
+  scenarios.run(main, autostart: false, () => {
+    log([
+      "install 1 --rating {figure(rating)} --capacity 1 --brick 1 --tolerance 1",
+      "hang 1 border {figure(border)}",
+      "hang 1 wall 0.1",
+    ])
+    command = "weigh 1 wall {figure(weight)}"
+    if load <= rating {
+      expect printed(command)[1].starts_with("set 1: pipe {figure(load)} lb, ")
+    } else {
+      expect_refused(
+        "{command} --add 2",
+        "set 1: with wall at {figure(weight)} lb the pipe carries {figure(load)} lb, "
+          + "{figure(load - rating)} lb over its rating of {figure(rating)} lb. {overload_advice}",
+      )
+    }
+  })
+}
+
 test "a weighing leaves the earlier entries as they were, and a lockout in place" with scenarios {
   with_rail(() => {
     log(["lockout 1 Hamlet --heavy pipe --up-to 50", "opening Hamlet"])
