@@ -1,11 +1,7 @@
 # Notes
 
 ## Open questions
-- **Should a weighing that puts a pipe over its rating be recorded?** The ticket has the new weight
-  replace the old even if it's more, but rule 3 and SPEC.md say that a load never exceeds the rating.
-  For now it's refused, as a `hang` is. The real pipe is then overloaded while the logbook keeps the
-  lighter weight, so `out` and `fit` are wrong about that set until the crew lightens it and weighs
-  again. Recording it would need an exception to rule 3, and a way to report an overloaded set.
+None.
 
 ## Rules that must always hold
 1. A change to a pipe and its arbor is in the logbook whole or not at all, whenever a crash comes.
@@ -33,6 +29,7 @@
 19. A change never makes a logbook that has lost confirmed entries look sound. It goes by the logbook
     as it is at its turn.
 20. A sound logbook is never called damaged, whenever a crash or another command comes.
+21. A weighing that finds a pipe over its rating is refused, and says what the pipe really carries.
 
 ## Other rules
 - Sets are numbered from 1. A set stays on the rail for the season, and a new season is a new folder.

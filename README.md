@@ -59,9 +59,9 @@ makes it safe.
 WEIGHT is the piece's whole weight, and `--add` or `--pull` logs bricks that are shifted at the same
 time. A later `strike` or `move` goes by the new weight.
 
-A weight that would put the pipe over its batten's rating is refused. That pipe is really overloaded,
-and the logbook still has the old weight, so don't go by `out` or `fit` for that set. Take load off
-it, log that, and weigh again.
+A weight that puts the pipe over its batten's rating is refused, and the refusal says what the pipe
+carries and how far over that is. That pipe is really overloaded, and the logbook still has the old
+weight, so don't go by `out` or `fit` for that set. Take load off it, log that, and weigh again.
 
 Once a weighing has been logged, a version from before `weigh` refuses the logbook.
 
@@ -223,6 +223,7 @@ checkpoint, which is a copy of the whole season so far.
   loss if rail.0 is damaged at any of its file operations.
 - Reading the command line and a plan's file, which includes refusing an option that's given twice and
   giving the right line, and turning the other commands into entries.
+- The load that a refused weighing gives, with drawn weights up to the largest.
 - The rest of each report, such as `fit`'s list, the audit's list of entries, and which entry a failed
   audit names. Reports are tried with 120 sets, and with 60 pieces on one set.
 - test/season.py logs a season on some 80 sets through the built program, kills it along the way, and

@@ -536,7 +536,8 @@ test "a weighing is refused whole if it would break a limit, even the rating" wi
   with_rail(() => {
     log(["hang 1 wall 300"])
     before = printed("audit")
-    over_rating = "set 1: the pipe would be over a rating of 500 lb (it has 400 lb)"
+    over_rating = "set 1: with wall at 400.1 lb the pipe carries 500.1 lb, "
+      + "0.1 lb over its rating of 500 lb. {overload_advice}"
     expect_refused("weigh 1 wall 400.1 --add 1", over_rating)
     expect_refused(
       "weigh 1 wall 400 --add 7",

@@ -31,6 +31,10 @@ fn set_reason(refusal: lineset.Refusal) -> Text {
   match refusal {
     :over_rating(load, rating) =>
       "the pipe would be over a rating of {words.pounds(rating)} (it has {words.pounds(load)})"
+    :overloaded(piece, weight, excess, rating) =>
+      "with {piece} at {words.pounds(weight)} the pipe carries {words.total(rating, excess)}, "
+        + "{words.pounds(excess)} over its rating of {words.pounds(rating)}. This isn't recorded, "
+        + "so don't go by out or fit for this set. Take load off, log that, and weigh again"
     :over_capacity(bricks, capacity) =>
       "the arbor would be over a capacity of {words.bricks(capacity)} (it has {bricks})"
     :too_few_bricks(bricks) => "the arbor has only {words.bricks(bricks)}"

@@ -2,10 +2,16 @@
 import zone
 import rigging/balance
 import rigging/lineset { Change, Lineset, Lockout }
-import rigging/measures { Limits, Pounds }
+import rigging/measures { Limits, Pounds, Weight }
 import rigging/season { Event }
 
 internal fn pounds(weight: Pounds) -> Text { "{weight.text().without_trailing_zeros()} lb" }
+
+// The sum may be too large for Pounds.
+internal fn total(a: Weight, b: Weight) -> Text {
+  tenths = i128(a.units) + b.units
+  "{"{tenths / 10}.{tenths % 10}".without_trailing_zeros()} lb"
+}
 
 internal fn bricks(count: Int) -> Text { count.with_noun("brick", "bricks") }
 

@@ -35,6 +35,8 @@ pub type Change =
 
 pub type Refusal =
   | over_rating(load: Weight, rating: Weight)
+  // A weighing has found that the pipe already carries `excess` more than its rating.
+  | overloaded(piece: Name, weight: PositiveWeight, excess: PositiveWeight, rating: Weight)
   | over_capacity(bricks: BrickCount, capacity: BrickCount)
   | too_few_bricks(bricks: BrickCount)
   | already_hung(piece: Name)
@@ -93,7 +95,11 @@ fn Lineset.strike(edit self, piece: Name, bricks: Int) {
 fn Lineset.weigh(edit self, piece: Name, weight: PositiveWeight, bricks: Int) {
   on_record = @pieces.get(piece) else fail Refusal.not_hung(piece)
   other_load = @load - on_record
-  if weight > @limits.rating - other_load { fail Refusal.over_rating(@load, @limits.rating) }
+  room = @limits.rating - other_load
+  if weight > room {
+    fail Refusal.overloaded(piece, weight, weight - room, @limits.rating)
+  }
+
   @bricks = @bricks_after(bricks)
   @pieces[piece] = weight
   @load = other_load + weight

@@ -36,7 +36,7 @@ test "a weighing replaces one piece's weight, whether it's more, less or the sam
 test "a weighing is refused for its piece, then the rating, then its bricks" {
   set = with_drop().after(:hang("leko", 17.5, 0))
   expect set.after(:weigh("Drop", 600, 7)) fails :not_hung("Drop")
-  expect set.after(:weigh("drop", 482.6, 7)) fails :over_rating(117.5, 500)
+  expect set.after(:weigh("drop", 482.6, 7)) fails :overloaded("drop", 482.6, 0.1, 500)
   expect set.after(:weigh("drop", 482.5, 7)) fails :over_capacity(4, 10)
   expect set.after(:weigh("drop", 50, -5)) fails :too_few_bricks(4)
 }
@@ -44,7 +44,7 @@ test "a weighing is refused for its piece, then the rating, then its bricks" {
 test "huge numbers are refused, and don't overflow" {
   heaviest: PositiveWeight = 922_337_203_685_477_580.7
   expect with_drop().after(:hang("wall", heaviest, 0)) fails :over_rating(_, _)
-  expect with_drop().after(:weigh("drop", heaviest, 0)) fails :over_rating(_, _)
+  expect with_drop().after(:weigh("drop", heaviest, 0)) fails :overloaded(_, _, _, _)
   expect with_drop().after(:reweight(Int.max_value())) fails :over_capacity(_, _)
   expect with_drop().after(:reweight(Int.min_value())) fails :too_few_bricks(_)
 }
