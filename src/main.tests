@@ -454,6 +454,18 @@ test "a plan's whole file is checked before any rule is" with scenarios {
   })
 }
 
+test "a plan with a lone CR is refused, even in a comment" with scenarios {
+  with_rail(() => {
+    reason = "there's a line break in it that isn't LF or CRLF"
+    expect_failed_plan("# Lear\rhang 1 a 100\nhang 1 b 5", 2, "line 1: {reason}")
+    expect_failed_plan(
+      "bricks 1 --add 1\n# Lear\rhang 1 scrim 20\nhang 1 leko 5\n",
+      2,
+      "line 2: {reason}",
+    )
+  })
+}
+
 test "only a plan that begins with install, and is accepted, starts a logbook" with scenarios {
   scenarios.run(main, autostart: false, () => {
     no_logbook = "there's no logbook in book. Installing a set starts one"
