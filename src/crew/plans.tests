@@ -52,3 +52,33 @@ test "a name that looks like an option can follow --, and isn't taken for a repe
 test "no text makes the parser panic" (text: Text) {
   _ = parse(each("", "opening ", "hang 1 \"") + text) catch _ { return }
 }
+
+table Ending          | text: Text | is_allowed: Bool {
+  lf                  | "\n"       | true
+  crlf                | "\r\n"     | true
+  cr                  | "\r"       | false
+  cr_crlf             | "\r\r\n"   | false
+  vt                  | "\u{b}"    | false
+  ff                  | "\u{c}"    | false
+  next_line           | "\u{85}"   | false
+  line_separator      | "\u{2028}" | false
+  paragraph_separator | "\u{2029}" | false
+}
+
+// The comment's characters share bytes with the line breaks.
+table Line | text: Text {
+  step     | "release 1"
+  comment  | "# \u{c5}\u{2026}"
+  blank    | " "
+}
+
+test "a plan has each step that an editor shows, or is refused at its first odd line break" (
+  lines: List<(Line, Ending)>,
+) {
+  text = "release 1\n" + lines.map(((line, ending)) => line.text + ending.text).join("")
+  if lines.find_where(((_, ending)) => not ending.is_allowed) is some(index) {
+    expect parse(text) fails :bad_line(index + 2, _)
+  } else {
+    expect parse(text).steps.size == 1 + lines.count(((line, _)) => line is :step)
+  }
+}
