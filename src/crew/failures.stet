@@ -55,6 +55,7 @@ pub fn report_bad_plan(bad: BadPlan) -> u8 {
 
 fn mistake_in_step(mistake: Mistake) -> Text {
   match mistake {
+    :odd_line_break => "there's a line break in it that isn't LF or CRLF"
     :unclosed_quote => "a quote isn't closed"
     :text_after_quote => "a closing quote has to end its word"
     :not_a_step => "a step has to be a change to the rail, or an opening"

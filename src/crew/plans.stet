@@ -20,6 +20,7 @@ internal fn Plan.entry_lines(self) -> List<Int> {
 pub type BadPlan = unreadable(io.Error) | no_steps | bad_line(line: Int, Mistake)
 
 pub type Mistake =
+  | odd_line_break
   | unclosed_quote
   | text_after_quote
   | not_a_step
@@ -35,6 +36,7 @@ internal fn read(file: Path) -> Plan fails BadPlan {
 fn parse(text: Str) -> Plan fails BadPlan {
   var plan = Plan { steps: [], lines: [] }
   for index, line in text.lines() {
+    if line.chars.any(is_line_break) { fail BadPlan.bad_line(index + 1, :odd_line_break) }
     if is_skipped(line) { continue }
     plan.steps.push(parse_step(line) catch mistake { fail BadPlan.bad_line(index + 1, mistake) })
     plan.lines.push(index + 1)
@@ -42,6 +44,11 @@ fn parse(text: Str) -> Plan fails BadPlan {
 
   if plan.steps.is_empty() { fail BadPlan.no_steps }
   plan
+}
+
+// Besides LF, an editor may start a new line at any of these, and so show a step inside a comment.
+fn is_line_break(c: Char) -> Bool {
+  c is '\r' | '\u{b}' | '\u{c}' | '\u{85}' | '\u{2028}' | '\u{2029}'
 }
 
 fn is_skipped(line: Str) -> Bool { line.trim_chars(spaces).get(0) is none | some('#') }

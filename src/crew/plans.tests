@@ -35,7 +35,7 @@ test "a step's words are checked as a command's are" {
     `"#" release 1`,
     `opening ""`,
     "opening Lear\u{a0}",
-    "opening a\rb",
+    "opening a\u{1b}b",
     "bricks 1",
     "hang 1 drop 5 --add 1 --pull 1",
     "hang 1 drop 5 --try",
@@ -51,6 +51,11 @@ test "a name that looks like an option can follow --, and isn't taken for a repe
 
 test "no text makes the parser panic" (text: Text) {
   _ = parse(each("", "opening ", "hang 1 \"") + text) catch _ { return }
+}
+
+test "a lone CR is refused in a name, and at the end of the file" {
+  line = each("opening a\rb", "release 2\r", "# done\r", "\r")
+  expect parse("release 1\r\n{line}") fails :bad_line(2, :odd_line_break)
 }
 
 table Ending          | text: Text | is_allowed: Bool {
