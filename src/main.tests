@@ -466,6 +466,22 @@ test "a plan with a lone CR is refused, even in a comment" with scenarios {
   })
 }
 
+test "the wrong quotes in a plan don't make a new name" with scenarios {
+  with_rail(() => {
+    log(["hang 1 border 50 --add 2", "opening Lear"])
+    reason = "a word can't begin with a single or curly quote. Use straight double quotes"
+    expect_failed_plan("bricks 1 --add 2\n\nhang 1 'border' 50\n", 2, "line 3: {reason}")
+    expect_failed_plan("opening “Lear”\n", 2, "line 1: {reason}")
+
+    expect planned("# “Lear” to 'Tis Pity\r\nhang 1 20' 10\r\nopening \"'Tis Pity\"\r\n") == [
+      "entry 6: set 1: hung 20' (10 lb)",
+      "entry 7: 'Tis Pity opened",
+      "set 1: pipe 160 lb, 6 bricks, 10 lb pipe-heavy, in weight",
+    ]
+    expect printed("opening “Hamlet”") == ["entry 8: “Hamlet” opened"]
+  })
+}
+
 test "only a plan that begins with install, and is accepted, starts a logbook" with scenarios {
   scenarios.run(main, autostart: false, () => {
     no_logbook = "there's no logbook in book. Installing a set starts one"
