@@ -15,6 +15,32 @@ test "any words can be quoted, and are read back as they were" (words: List<Text
   expect split_words(quoted.join(each(" ", "\t", " \t "))) == words
 }
 
+table Piece    | text: Text | is_wrong_quote: Bool {
+  letter       | "a"        | false
+  dash         | "\u{2014}" | false
+  apostrophe   | "'"        | true
+  left_single  | "‘"        | true
+  right_single | "’"        | true
+  left_double  | "“"        | true
+  right_double | "”"        | true
+}
+
+type Pieces = List<Piece> where it.size > 0
+
+test "a word keeps another kind of quote only after its start, or inside double quotes" (
+  drawn: List<(Pieces, Bool)>,
+) {
+  var line = "", words = List<Text>(), is_wrong = false
+  for (pieces, is_quoted) in drawn {
+    word = pieces.map(piece => piece.text).join("")
+    line += if is_quoted { "\"{word}\" " } else { "{word}\t" }
+    words.push(word)
+    if pieces[0].is_wrong_quote and not is_quoted { is_wrong = true }
+  }
+
+  if is_wrong { expect split_words(line) fails } else { expect split_words(line) == words }
+}
+
 test "blank lines and comments are skipped, but counted" {
   plan = parse("\u{feff}# \"Lear\r\n\r\nrelease 1\r\n \t\n\t #release 2\n\trelease 3")
   expect plan.steps == [:log(:change(1, :release)), :log(:change(3, :release))]
