@@ -31,6 +31,7 @@ None.
 20. A sound logbook is never called damaged, whenever a crash or another command comes.
 21. A weighing that finds a pipe over its rating is refused, and says what the pipe really carries.
 22. A plan is never logged without a step that an editor shows on a line of its own.
+23. Single or curly quotes around a word of a plan never become part of a name.
 
 ## Other rules
 - Sets are numbered from 1. A set stays on the rail for the season, and a new season is a new folder.
@@ -67,6 +68,8 @@ None.
 - All the entries of a plan or a move have the same time.
 - In a plan, a quote or a `#` inside an unquoted word is an ordinary character, and a comment can't
   follow a step. Quoting an option doesn't make it a name, but putting it after `--` does.
+- A name on record that begins with a single or curly quote goes inside double quotes in a plan, as in
+  `strike 1 "'border'"`, even after `--`.
 - A plan's lines are counted by LF, also when one is refused for another kind of line break.
 - A plan's file is checked before the logbook is read, so a bad file exits with 2 even if there's no
   logbook. With no logbook, a plan that doesn't begin with `install` exits with 3, also with `--try`.

@@ -68,6 +68,9 @@ Once a weighing has been logged, a version from before `weigh` refuses the logbo
 ### Changeovers
 A plan is a UTF-8 file with a step on each line. A step is any change, or a `move`, written as it would
 be after the logbook. A word in double quotes may have spaces, and `""` in it stands for one quote.
+Those have to be straight double quotes: a word that begins with `'`, `‘`, `’`, `“` or `”` is refused,
+so write `"'Tis Pity"`.
+
 Blank lines and lines that begin with `#` are skipped. Lines end in LF or CRLF, and any other line
 break (a lone CR, VT, FF, U+0085, U+2028 or U+2029) is refused, even in a comment.
 

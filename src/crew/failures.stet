@@ -58,6 +58,7 @@ fn mistake_in_step(mistake: Mistake) -> Text {
     :odd_line_break => "there's a line break in it that isn't LF or CRLF"
     :unclosed_quote => "a quote isn't closed"
     :text_after_quote => "a closing quote has to end its word"
+    :wrong_quote => "a word can't begin with a single or curly quote. Use straight double quotes"
     :not_a_step => "a step has to be a change to the rail, or an opening"
     :given_twice(option) => "{option} was given twice"
     :wrong_words(e) => "{e}"

@@ -23,6 +23,7 @@ pub type Mistake =
   | odd_line_break
   | unclosed_quote
   | text_after_quote
+  | wrong_quote
   | not_a_step
   | given_twice(option: Text)
   | wrong_words(cli.Error)
@@ -70,6 +71,7 @@ fn split_words(line: Str) -> List<Text> fails Mistake {
   loop {
     scanner.skip_while(spaces)
     if scanner.is_at_end() { return words }
+    if scanner.peek() is some('\'' | '‘' | '’' | '“' | '”') { fail Mistake.wrong_quote }
     if scanner.eat("\"") {
       words.push(rest_of_quoted_word(edit scanner))
     } else {

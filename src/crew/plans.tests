@@ -38,7 +38,11 @@ test "a word keeps another kind of quote only after its start, or inside double 
     if pieces[0].is_wrong_quote and not is_quoted { is_wrong = true }
   }
 
-  if is_wrong { expect split_words(line) fails } else { expect split_words(line) == words }
+  if is_wrong {
+    expect split_words(line) fails :wrong_quote
+  } else {
+    expect split_words(line) == words
+  }
 }
 
 test "blank lines and comments are skipped, but counted" {
