@@ -36,6 +36,12 @@ test "$code" = 5
 expect_exit 0 book status 1
 expect_text out '5 bricks'
 
+# A change finds the folder however its path is spelled.
+ln -s book link
+for folder in book/ book/. ./book/../book link; do
+  expect_exit 0 "$folder" weigh 1 drop 100
+done
+
 # Damage to a confirmed entry is reported, and isn't read past.
 cp -R book damaged
 at=$(grep -boa drop damaged/rail.0 | cut -d: -f1)
