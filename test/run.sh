@@ -39,7 +39,7 @@ expect_text out '5 bricks'
 # A change finds the folder however its path is spelled.
 ln -s book link
 for folder in book/ book/. ./book/../book link; do
-  expect_exit 0 "$folder" weigh 1 drop 100
+  expect_exit 0 "$folder" opening "$folder"
 done
 
 # Damage to a confirmed entry is reported, and isn't read past.

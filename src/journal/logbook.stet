@@ -97,7 +97,7 @@ fn take_turn(folder: Path) -> io.Lock? fails Trouble {
 }
 
 fn lock(folder: Path, wait: Duration) -> io.Lock? fails Trouble {
-  io.lock("{folder}/", wait) catch e {
+  io.Folder.open_to_edit(folder).lock(wait) catch e {
     if e.reason is :missing { return none }
     fail if e.reason is :busy { Trouble.busy } else { Trouble.unreadable(error.other("{e}")) }
   }
