@@ -1327,6 +1327,15 @@ test "a waiting change is refused if the tally has gone back with the entries" w
   })
 }
 
+test "a change warns of a tally that went missing while it waited, before it starts a new one"
+    with scenarios {
+  with_copy(() => {
+    stderr = "flyrail: rail.tally is missing, so check that this logbook has its latest entries\n"
+    expect run_after_wait("opening Lear", _ => remove_file(tally_file))
+      == CommandResult { stdout: "entry 2: Lear opened\n", stderr }
+  })
+}
+
 test "a change gives up if it hasn't had its turn in 20 s" with scenarios {
   with_copy(() => {
     result = run_after_wait("bricks 1 --add 1", _ => { _ = tasks.sleep(20s) })

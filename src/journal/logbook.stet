@@ -90,8 +90,9 @@ fn take_turn(folder: Path) -> io.Lock? fails Trouble {
   lock(folder, 0s) catch :busy {
     earlier = load_tally(folder)
     turn = lock(folder, longest_wait)
-    (season, _) = checked_season(folder)
+    (season, tallied) = checked_season(folder)
     check_against(earlier, season) catch _ { fail Trouble.replaced }
+    if tallied is none and earlier is not none { tally.warn_of_none() }
     turn
   }
 }
