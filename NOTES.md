@@ -31,7 +31,7 @@ None.
 20. A sound logbook is never called damaged, whenever a crash or another command comes.
 21. A weighing that finds a pipe over its rating is refused, and says what the pipe really carries.
 22. A plan is never logged without a step that an editor shows on a line of its own.
-23. Single or curly quotes around a word of a plan never become part of a name.
+23. In a plan, a name only begins with a single or curly quote if it's inside double quotes.
 
 ## Other rules
 - Sets are numbered from 1. A set stays on the rail for the season, and a new season is a new folder.

@@ -181,10 +181,10 @@ checkpoint, which is a copy of the whole season so far.
 - After any run of changes and checkpoints, replaying their records gives the rail and the history
   that were confirmed, and that season passes an audit. A checkpoint includes the change that was just
   saved. Handing a checkpoint to the log is only tested.
-- When a command reads the logbook, it stops unless the season begins with as many entries as the
+- When a command first reads the logbook, it stops unless the season begins with as many entries as the
   tally has, with the same digest, and warns if there are more. Once a change holds the log, it reads
-  the tally again, and stops unless that's so of the season that it would add to. That other entries
-  give another digest is only tested.
+  the tally again, and checks the season that it would add to against that count and digest. That
+  other entries give another digest is only tested.
 - The tally is made from all of the season's entries, and only once the log has accepted the last.
   Making it, and reading and writing its file, are only tested.
 - `audit`, `status`, `out`, `changes`, `fit` and `plan --try` never open the logbook for writing.
@@ -223,10 +223,12 @@ checkpoint, which is a copy of the whole season so far.
   warned of, unless it has the whole season.
 - That with any one file from another logbook, the confirmed entries are all there or the logbook is
   refused.
-- That a change leaves the files as they are if one was damaged while it waited, and that it hides no
-  loss if rail.0 is damaged at any of its file operations.
-- Reading the command line and a plan's file, which includes refusing an option that's given twice and
-  giving the right line, and turning the other commands into entries.
+- That a change is refused, and leaves the files as they are, if it waited its turn while one was
+  damaged so that a question is refused. And that it hides no loss if rail.0 is damaged at any of its
+  file operations.
+- Reading the command line and a plan's file, which includes refusing an option that's given twice,
+  the wrong quotes and odd line breaks, and giving the right line. Also turning the other commands
+  into entries.
 - The load that a refused weighing gives, with drawn weights up to the largest.
 - The rest of each report, such as `fit`'s list, the audit's list of entries, and which entry a failed
   audit names. Reports are tried with 120 sets, and with 60 pieces on one set.
