@@ -4,7 +4,8 @@ import sim
 import tasks
 import rigging/forgeries { forged }
 import rigging/lineset { Lineset }
-import rigging/measures { Limits, Name }
+import rigging/measures { Name }
+import rigging/samples { limits }
 import rigging/season { Entry, Event, Season }
 import server/scenarios {
   CommandResult, check_all_or_nothing, check_concurrent, main_host, move_clock, power_loss,
@@ -844,12 +845,12 @@ test "an audit shows each entry and how it left its set, and changes no file" wi
     log(["opening Hamlet", "strike 1 drop", "lockout 1 Hamlet --heavy arbor --up-to 100"])
     files = (read_file_bytes("book/rail.0"), read_file_bytes("book/rail.1"))
     at = "2027-03-01 09:00:00 UTC"
-    limits = "rated for 500 lb, holds 10 bricks of 25 lb, tolerance 15 lb"
+    rated = "rated for 500 lb, holds 10 bricks of 25 lb, tolerance 15 lb"
     expect printed("audit")
       == [
-        "entry 1, {at}: set 2: installed, {limits}",
+        "entry 1, {at}: set 2: installed, {rated}",
         "  pipe 0 lb, 0 bricks, even, in weight",
-        "entry 2, {at}: set 1: installed, {limits}",
+        "entry 2, {at}: set 1: installed, {rated}",
         "  pipe 0 lb, 0 bricks, even, in weight",
         "entry 3, {at}: set 1: hung drop (100 lb), added 4 bricks",
         "  pipe 100 lb, 4 bricks, even, in weight",
@@ -926,7 +927,6 @@ fn with_records(records: [ForgedRecord], entries: Size, scene: fn()) {
 
 // Runs a scene on a logbook that has set 1 with two bricks, and these events after its install.
 fn with_forged_book(events: [Event], scene: fn()) {
-  limits = Limits { rating: 500, capacity: 10, brick: 25, tolerance: 15 }
   var history: List<Event> = [:install(1, limits)]
   history.extend(events)
   forgery = forged([(1, Lineset.new(limits).after(:reweight(2)))], history)
@@ -974,7 +974,7 @@ test "a name on record that ends in a no-break space can still be used" with sce
 test "a logbook that already has names alike answers as before, and passes its audit"
     with scenarios {
   events: List<Event> = [
-    :install(1, Limits { rating: 500, capacity: 10, brick: 25, tolerance: 15 }),
+    :install(1, limits),
     :opening("Hamlet"),
     :change(1, :hang("drop", 50, 2)),
     :change(1, :hang("Drop", 25, 1)),

@@ -3,11 +3,10 @@ import system { FakeDisk }
 import tasks
 import rigging/lineset { Lockout }
 import rigging/measures { Limits, Name }
+import rigging/samples { limits }
 import rigging/season { Entry, Event, Refusal }
 
 with Fs, Disk, FileInfo, FileControl = FakeDisk.new()
-
-const limits = Limits { rating: 500, capacity: 10, brick: 25, tolerance: 15 }
 
 fn logged(event: Event) -> Entry { Entry { at: Clock.now(), event } }
 

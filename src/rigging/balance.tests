@@ -1,9 +1,9 @@
 import ./lineset { Side }
-import ./measures { Limits, PositiveWeight }
+import ./measures { PositiveWeight }
+import ./samples { limits }
 
 // A set with 100 lb of bricks on its arbor, and a tolerance of 15 lb.
 fn carrying(weight: PositiveWeight) -> Lineset {
-  limits = Limits { rating: 500, capacity: 10, brick: 25, tolerance: 15 }
   Lineset.new(limits).after(:hang("drop", weight, 4))
 }
 

@@ -1,6 +1,5 @@
-import ./measures { Limits }
+import ./samples { limits }
 
-const limits = Limits { rating: 500, capacity: 10, brick: 25, tolerance: 15 }
 const at = Moment.epoch()
 const hang_drop = Step.log(:change(1, :hang("drop", 100, 4)))
 

@@ -1,6 +1,8 @@
 import ./lineset { Lockout }
+import ./samples
 
-const limits = Limits { rating: 500, capacity: 10, brick: 25, tolerance: 12.5 }
+// The tolerance is half a brick, so that a tie is still in weight.
+const limits = Limits { ..samples.limits, tolerance: 12.5 }
 
 test "the advice is the nearest count of bricks, and the smaller in a tie" {
   empty = Lineset.new(limits)

@@ -1,8 +1,7 @@
 import ./forgeries { forged }
 import ./lineset { Change, Lockout }
 import ./measures { Limits }
-
-const limits = Limits { rating: 500, capacity: 10, brick: 25, tolerance: 15 }
+import ./samples { limits }
 
 // A season whose one set has two bricks, and whose history is an install and then this event.
 fn with_two_bricks(event: Event) -> Season {

@@ -1,4 +1,4 @@
-const limits = Limits { rating: 500, capacity: 10, brick: 25, tolerance: 15 }
+import ./samples { limits }
 
 fn logged(event: Event) -> Entry { Entry { at: Moment.epoch(), event } }
 
