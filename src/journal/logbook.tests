@@ -3,7 +3,7 @@ import system { FakeDisk }
 import tasks
 import rigging/lineset { Lockout }
 import rigging/measures { Limits, Name }
-import rigging/samples { limits }
+import rigging/samples { FewSets, Namings, limits }
 import rigging/season { Entry, Event, Refusal }
 
 with Fs, Disk, FileInfo, FileControl = FakeDisk.new()
@@ -50,6 +50,25 @@ fn count_records() -> Int {
   count
 }
 
+test "a logbook gives the rules' refusals, and reads any spelling back as typed" (
+  namings: Namings,
+) {
+  var book = open_or_create("book")
+  for set in [1, 2] { book.record_one(logged(:install(set, limits))) }
+  for (naming, name) in namings {
+    entry = logged(naming.event(name))
+    var by_rules: Refusal? = none, by_logbook: Refusal? = none
+    _ = changeover.outcome(book.season, [:log(entry.event)], entry.at) catch e {
+      by_rules = e.refusal
+    }
+
+    book.record_one(entry) catch Refusal(given) { by_logbook = given }
+    expect by_logbook == by_rules
+  }
+
+  expect read("book") == book.season
+}
+
 test "a folder with no logbook is left as it was" {
   expect read("book") fails Trouble.no_logbook
   expect open("book") fails Trouble.no_logbook
@@ -90,9 +109,7 @@ test "a checkpoint that follows other records is damage" {
   expect read("book") fails Trouble.unreadable(error.Error { cause: :damaged, .. })
 }
 
-// There are few sets and names, so that one step often meets what another did.
-type FewSets = Int where 1 <= it <= 2
-
+// There are few names, so that one step often meets what another did.
 table Word | text: Name {
   drop     | "drop"
   leko     | "leko"
@@ -341,65 +358,4 @@ test "a copy that was cut short never passes for the whole season without a word
   lines_before = Log.line.calls.size
   found = read("book") catch _ { return }
   expect found == confirmed or Log.line.calls.size > lines_before
-}
-
-// Spellings are alike just if they have the same word.
-table Spelling | text: Name         | word: Int {
-  plain        | "cafe noir"        | 1
-  capitals     | "CAFE Noir"        | 1
-  two_spaces   | "cafe  noir"       | 2
-  accent       | "caf\u{e9} noir"   | 3
-  split_accent | "CAFE\u{301} noir" | 3
-  sharp_s      | "stra\u{df}e"      | 4
-  double_s     | "STRASSE"          | 4
-}
-
-type Naming = hang(FewSets) | strike(FewSets) | opening
-type Namings = List<(Naming, Spelling)> where it.size <= 40
-
-test "a name is refused just while one alike is in use, and the refusal gives that one" (
-  namings: Namings,
-) {
-  var book = open_or_create("book")
-  for set in [1, 2] { book.record_one(logged(:install(set, limits))) }
-
-  // The shows that have opened, and then the pieces on each pipe.
-  var in_use: List<List<Spelling>> = [[], [], []]
-
-  // Each step is also tried as the end of one changeover, after all those that were accepted.
-  start = copy book.season
-  var accepted = List<Step>()
-  for (naming, name) in namings {
-    (place, event): (Int, Event) = match naming {
-      :opening => (0, :opening(name.text))
-      :hang(set) => (set, :change(set, :hang(name.text, 10, 0)))
-      :strike(set) => (set, :change(set, :strike(name.text, 0)))
-    }
-
-    alike = in_use[place].first_where(other => other.word == name.word)?.text
-    expected: Refusal? = match naming {
-      :opening => alike.map(show => Refusal.already_opened(show))
-      :hang(set) => alike.map(piece => Refusal.by_set(set, :already_hung(piece)))
-      :strike(set) => if alike == name.text { none } else { :by_set(set, :not_hung(name.text)) }
-    }
-
-    var refusal: Refusal? = none
-    book.record_one(logged(event)) catch Refusal(given) { refusal = given }
-    expect refusal == expected
-
-    var in_changeover: Refusal? = none
-    steps = accepted + [:log(event)]
-    _ = changeover.outcome(start, steps, Clock.now()) catch e { in_changeover = e.refusal }
-    expect in_changeover == expected
-
-    if refusal is not none { continue }
-    accepted = steps
-    if naming is :strike(_) {
-      in_use[place].retain(other => other != name)
-    } else {
-      in_use[place].push(name)
-    }
-  }
-
-  expect read("book") == book.season
 }
