@@ -13,11 +13,19 @@ import server/scenarios {
 }
 
 const hardware = "--rating 500 --capacity 10 --brick 25 --tolerance 15"
+const hardware_in_words = "rated for 500 lb, holds 10 bricks of 25 lb, tolerance 15 lb"
+const big_hardware = "--rating 1000 --capacity 30 --brick 25 --tolerance 15"
 const tally_file = "book/rail.tally"
+
+// What the simulated clock says when a scene begins.
+const start_time = "2027-03-01 09:00:00 UTC"
+
+// Runs a scene on a machine that has no logbook yet.
+fn with_machine(scene: fn()) { scenarios.run(main, autostart: false, scene) }
 
 // Runs a scene on a rail with two sets. Set 1 carries a drop, in weight, and set 2 is empty.
 fn with_rail(scene: fn()) {
-  scenarios.run(main, autostart: false, () => {
+  with_machine(() => {
     log(["install 2 {hardware}", "install 1 {hardware}", "hang 1 drop 100 --add 4"])
     scene()
   })
@@ -303,37 +311,41 @@ fn expect_failed_plan(contents: [u8], exit_code: Int, message: Str) {
   if exit_code != 1 { expect saved_files() == files }
 }
 
-// Runs a scene on a logbook that a plan has started.
-fn with_hamlet(scene: fn()) {
-  scenarios.run(main, autostart: false, () => {
-    write_file(
-      "rail.txt",
-      [
-        "# The rail, and Hamlet",
-        "install 1 --rating 1000 --capacity 30 --brick 25 --tolerance 15",
-        "install 3 --rating 1000 --capacity 10 --brick 25 --tolerance 15",
-        "install 2 --rating 600 --capacity 20 --brick 12.5 --tolerance 10",
-        "",
-        `hang 1 "Act 2 drop" 200 --add 8`,
-        "hang\t2  \"6\"\" fresnel\"\t12 --add=1",
-        "opening Hamlet\n",
-      ].join("\n"),
-    )
+// Runs a scene on a logbook that this plan has started, once the plan has printed this report.
+fn with_plan(plan: [Text], report: [Text], scene: fn()) {
+  with_machine(() => {
+    write_file("rail.txt", plan.join("\n") + "\n")
     result = run_command("book plan rail.txt")
     expect result.exit_code == 0
-    expect result.stdout.lines() == [
-      "entry 1: set 1: installed, rated for 1000 lb, holds 30 bricks of 25 lb, tolerance 15 lb",
-      "entry 2: set 3: installed, rated for 1000 lb, holds 10 bricks of 25 lb, tolerance 15 lb",
-      "entry 3: set 2: installed, rated for 600 lb, holds 20 bricks of 12.5 lb, tolerance 10 lb",
-      "entry 4: set 1: hung Act 2 drop (200 lb), added 8 bricks",
-      `entry 5: set 2: hung 6" fresnel (12 lb), added 1 brick`,
-      "entry 6: Hamlet opened",
-      "set 1: pipe 200 lb, 8 bricks, even, in weight",
-      "set 2: pipe 12 lb, 1 brick, 0.5 lb arbor-heavy, in weight",
-      "set 3: pipe 0 lb, 0 bricks, even, in weight",
-    ]
+    expect result.stdout.lines().map(line => Text(line)) == report
     scene()
   })
+}
+
+// Runs a scene on a rail with three sets, on which Hamlet has opened.
+fn with_hamlet(scene: fn()) {
+  plan: List<Text> = [
+    "# The rail, and Hamlet",
+    "install 1 {big_hardware}",
+    "install 3 --rating 1000 --capacity 10 --brick 25 --tolerance 15",
+    "install 2 --rating 600 --capacity 20 --brick 12.5 --tolerance 10",
+    "",
+    `hang 1 "Act 2 drop" 200 --add 8`,
+    "hang\t2  \"6\"\" fresnel\"\t12 --add=1",
+    "opening Hamlet",
+  ]
+  report: List<Text> = [
+    "entry 1: set 1: installed, rated for 1000 lb, holds 30 bricks of 25 lb, tolerance 15 lb",
+    "entry 2: set 3: installed, rated for 1000 lb, holds 10 bricks of 25 lb, tolerance 15 lb",
+    "entry 3: set 2: installed, rated for 600 lb, holds 20 bricks of 12.5 lb, tolerance 10 lb",
+    "entry 4: set 1: hung Act 2 drop (200 lb), added 8 bricks",
+    `entry 5: set 2: hung 6" fresnel (12 lb), added 1 brick`,
+    "entry 6: Hamlet opened",
+    "set 1: pipe 200 lb, 8 bricks, even, in weight",
+    "set 2: pipe 12 lb, 1 brick, 0.5 lb arbor-heavy, in weight",
+    "set 3: pipe 0 lb, 0 bricks, even, in weight",
+  ]
+  with_plan(plan, report, scene)
 }
 
 test "a plan's steps become ordinary entries" with scenarios {
@@ -404,7 +416,7 @@ test "--try reports by line, with advice, and changes no file" with scenarios {
 }
 
 test "--try starts no logbook" with scenarios {
-  scenarios.run(main, autostart: false, () => {
+  with_machine(() => {
     write_file("plan.txt", "install 1 {hardware}")
     expect printed("plan plan.txt --try") == [
       "line 1: set 1: installed, rated for 500 lb, holds 10 bricks of 25 lb, tolerance 15 lb",
@@ -484,7 +496,7 @@ test "the wrong quotes in a plan don't make a new name" with scenarios {
 }
 
 test "only a plan that begins with install, and is accepted, starts a logbook" with scenarios {
-  scenarios.run(main, autostart: false, () => {
+  with_machine(() => {
     no_logbook = "there's no logbook in book. Installing a set starts one"
     expect_failed_plan("opening Lear\ninstall 1 {hardware}", 3, no_logbook)
     expect_failed_plan("install 1 {hardware}\nrelease 2", 1, "line 2: refused: there's no set 2")
@@ -495,21 +507,13 @@ test "only a plan that begins with install, and is accepted, starts a logbook" w
 
 // Runs a scene on a rail whose one set has a wall, logged at the shop's guess.
 fn with_castle_wall(scene: fn()) {
-  scenarios.run(main, autostart: false, () => {
-    write_file(
-      "load-in.txt",
-      "install 1 --rating 1000 --capacity 30 --brick 25 --tolerance 15\n"
-        + "hang 1 \"castle wall\" 400 --add 16\n",
-    )
-    result = run_command("book plan load-in.txt")
-    expect result.exit_code == 0
-    expect result.stdout.lines() == [
-      "entry 1: set 1: installed, rated for 1000 lb, holds 30 bricks of 25 lb, tolerance 15 lb",
-      "entry 2: set 1: hung castle wall (400 lb), added 16 bricks",
-      "set 1: pipe 400 lb, 16 bricks, even, in weight",
-    ]
-    scene()
-  })
+  plan: List<Text> = ["install 1 {big_hardware}", `hang 1 "castle wall" 400 --add 16`]
+  report: List<Text> = [
+    "entry 1: set 1: installed, rated for 1000 lb, holds 30 bricks of 25 lb, tolerance 15 lb",
+    "entry 2: set 1: hung castle wall (400 lb), added 16 bricks",
+    "set 1: pipe 400 lb, 16 bricks, even, in weight",
+  ]
+  with_plan(plan, report, scene)
 }
 
 test "a weighing is one entry, and a later move or strike goes by its weight" with scenarios {
@@ -536,7 +540,7 @@ test "a weighing is one entry, and a later move or strike goes by its weight" wi
     write_file(
       "lear.txt",
       [
-        "install 2 --rating 1000 --capacity 30 --brick 25 --tolerance 15",
+        "install 2 {big_hardware}",
         "hang 1 border 50 --add 2",
         "# the scale says less",
         `weigh 1 "castle wall" 380`,
@@ -585,7 +589,7 @@ const overload_advice = "This isn't recorded, so don't go by out or fit for this
   + "Take load off, log that, and weigh again"
 
 test "a weighing that's over the rating says what the pipe really carries" with scenarios {
-  scenarios.run(main, autostart: false, () => {
+  with_machine(() => {
     log([
       "install 1 --rating 500 --capacity 30 --brick 25 --tolerance 15",
       "hang 1 'castle wall' 400 --add 16",
@@ -621,7 +625,7 @@ test "any weighing gives the pipe's real load, whether it's recorded or not" (
   if border == rating { return }  // There's no room for the wall.
 
   load = border + weight
-  scenarios.run(main, autostart: false, () => {
+  with_machine(() => {
     log([
       "install 1 --rating {figure(rating)} --capacity 1 --brick 1 --tolerance 1",
       "hang 1 border {figure(border)}",
@@ -645,9 +649,8 @@ test "a weighing leaves the earlier entries as they were, and a lockout in place
     log(["lockout 1 Hamlet --heavy pipe --up-to 50", "opening Hamlet"])
     earlier = copy printed("audit")[..9]
     log(["weigh 1 drop 175 --add 1", "weigh 1 drop 175.1"])
-    at = "2027-03-01 09:00:00 UTC"
-    first = "entry 6, {at}: set 1: weighed drop (175 lb), added 1 brick"
-    second = "entry 7, {at}: set 1: weighed drop (175.1 lb)"
+    first = "entry 6, {start_time}: set 1: weighed drop (175 lb), added 1 brick"
+    second = "entry 7, {start_time}: set 1: weighed drop (175.1 lb)"
     now = "pipe 175.1 lb, 5 bricks, 50.1 lb pipe-heavy, OUT OF WEIGHT"
     expect printed("changes 1")[1..]
       == ["then: pipe 100 lb, 4 bricks, even, in weight", first, second, "now: {now}"]
@@ -781,7 +784,7 @@ test "changes lists what happened to one set since an opening night" with scenar
     move_clock(-48h)
     log(["strike 1 drop"])
     expect printed("changes 1 --show Hamlet") == [
-      "set 1 since Hamlet opened, 2027-03-01 09:00:00 UTC",
+      "set 1 since Hamlet opened, {start_time}",
       "then: pipe 100 lb, 4 bricks, even, in weight",
       "entry 5, 2027-03-02 09:00:00 UTC: set 1: hung leko (25 lb), added 1 brick",
       "entry 9, 2027-02-28 09:00:00 UTC: set 1: struck drop",
@@ -803,25 +806,25 @@ test "changes lists every kind of entry, and the set as it stood that night" wit
       "strike 1 leko",
       "release 1",
     ])
-    at = "2027-03-01 09:00:00 UTC"
     since_lear: List<Text> = [
-      "entry 10, {at}: set 1: pulled 1 brick",
-      "entry 11, {at}: set 1: struck leko",
-      "entry 12, {at}: set 1: lockout released",
+      "entry 10, {start_time}: set 1: pulled 1 brick",
+      "entry 11, {start_time}: set 1: struck leko",
+      "entry 12, {start_time}: set 1: lockout released",
       "now: pipe 100 lb, 4 bricks, 20 lb pipe-heavy, OUT OF WEIGHT",
     ]
     expect printed("changes 1 --show Hamlet")[1..]
       == [
         "then: pipe 100 lb, 4 bricks, even, in weight",
-        "entry 6, {at}: set 1: now rated for 400 lb, holds 8 bricks of 20 lb, tolerance 5 lb",
-        "entry 7, {at}: set 1: hung leko (20 lb), added 1 brick",
-        "entry 8, {at}: set 1: locked out for Hamlet, up to 50 lb pipe-heavy",
+        "entry 6, {start_time}: set 1: now rated for 400 lb, holds 8 bricks of 20 lb, "
+          + "tolerance 5 lb",
+        "entry 7, {start_time}: set 1: hung leko (20 lb), added 1 brick",
+        "entry 8, {start_time}: set 1: locked out for Hamlet, up to 50 lb pipe-heavy",
       ] + since_lear
     expect printed("changes 1")[1] == "then: pipe 120 lb, 5 bricks, 20 lb pipe-heavy, locked out"
     expect printed("changes 1")[2..] == since_lear
     expect printed("changes 3 --show Hamlet")[1..] == [
       "then: not installed",
-      "entry 5, {at}: set 3: installed, rated for 500 lb, holds 10 bricks of 25 lb, tolerance 15 lb",
+      "entry 5, {start_time}: set 3: installed, {hardware_in_words}",
       "now: pipe 0 lb, 0 bricks, even, in weight",
     ]
   })
@@ -844,20 +847,18 @@ test "an audit shows each entry and how it left its set, and changes no file" wi
   with_rail(() => {
     log(["opening Hamlet", "strike 1 drop", "lockout 1 Hamlet --heavy arbor --up-to 100"])
     files = (read_file_bytes("book/rail.0"), read_file_bytes("book/rail.1"))
-    at = "2027-03-01 09:00:00 UTC"
-    rated = "rated for 500 lb, holds 10 bricks of 25 lb, tolerance 15 lb"
     expect printed("audit")
       == [
-        "entry 1, {at}: set 2: installed, {rated}",
+        "entry 1, {start_time}: set 2: installed, {hardware_in_words}",
         "  pipe 0 lb, 0 bricks, even, in weight",
-        "entry 2, {at}: set 1: installed, {rated}",
+        "entry 2, {start_time}: set 1: installed, {hardware_in_words}",
         "  pipe 0 lb, 0 bricks, even, in weight",
-        "entry 3, {at}: set 1: hung drop (100 lb), added 4 bricks",
+        "entry 3, {start_time}: set 1: hung drop (100 lb), added 4 bricks",
         "  pipe 100 lb, 4 bricks, even, in weight",
-        "entry 4, {at}: Hamlet opened",
-        "entry 5, {at}: set 1: struck drop",
+        "entry 4, {start_time}: Hamlet opened",
+        "entry 5, {start_time}: set 1: struck drop",
         "  pipe 0 lb, 4 bricks, 100 lb arbor-heavy, OUT OF WEIGHT",
-        "entry 6, {at}: set 1: locked out for Hamlet, up to 100 lb arbor-heavy",
+        "entry 6, {start_time}: set 1: locked out for Hamlet, up to 100 lb arbor-heavy",
         "  pipe 0 lb, 4 bricks, 100 lb arbor-heavy, locked out",
         "",
         "replayed 6 entries, and the result matches the rail on record:",
@@ -868,7 +869,7 @@ test "an audit shows each entry and how it left its set, and changes no file" wi
 }
 
 test "out, status, the audit and fit each list all of 120 sets" with scenarios {
-  scenarios.run(main, autostart: false, () => {
+  with_machine(() => {
     var rows: List<Text> = ["set  pipe  rating  bricks  difference         state"]
     var offers = List<Text>()
     for set in 1..=120 {
@@ -889,14 +890,14 @@ test "out, status, the audit and fit each list all of 120 sets" with scenarios {
 
 test "changes and status each list all of 60 pieces, in order" with scenarios {
   sim.set_max_delay(0ms)  // So that every entry has the same time.
-  scenarios.run(main, autostart: false, () => {
-    log(["install 1 --rating 1000 --capacity 30 --brick 25 --tolerance 15", "opening Hamlet"])
+  with_machine(() => {
+    log(["install 1 {big_hardware}", "opening Hamlet"])
     var entries = List<Text>(), pieces = List<Text>()
     for count in 1..=60 {
       // The names run backward, since entries are listed by their turn, and pieces by their names.
       piece = "leko{(61 - count).zero_pad(2)}"
       log(["hang 1 {piece} 10"])
-      entries.push("entry {count + 2}, 2027-03-01 09:00:00 UTC: set 1: hung {piece} (10 lb)")
+      entries.push("entry {count + 2}, {start_time}: set 1: hung {piece} (10 lb)")
       pieces.push("  {piece} (10 lb)")
     }
 
@@ -913,7 +914,7 @@ ForgedRecord is Bytes
 
 // Runs a scene on a logbook that has just these records, which needn't keep the rules.
 fn with_records(records: [ForgedRecord], entries: Size, scene: fn()) {
-  scenarios.run(main, autostart: false, () => {
+  with_machine(() => {
     main_host().run_function(() => {
       var journal = wal.open_blocking("book", "rail", _ => true)
       for record in records { journal.append(bytes.encode(record)) }
@@ -1042,7 +1043,7 @@ test "whatever fails, a change is there whole or not at all" with scenarios {
 }
 
 test "whatever fails, the first entry is there whole or there's no logbook" with scenarios {
-  scenarios.run(main, autostart: false, () => {
+  with_machine(() => {
     check_all_or_nothing("book install 1 {hardware}", reads: reads, ignored_files: may_lag)
   })
 }
@@ -1063,7 +1064,7 @@ test "whatever fails, a plan is there whole or not at all" with scenarios {
 
 test "whatever fails, a first plan is there whole or there's no logbook" with scenarios {
   set_time_limit(120s)
-  scenarios.run(main, autostart: false, () => {
+  with_machine(() => {
     write_file("plan.txt", "install 1 {hardware}\nhang 1 drop 100 --add 4\nopening Lear")
     check_all_or_nothing("book plan plan.txt", reads: reads, ignored_files: may_lag)
   })
@@ -1211,9 +1212,8 @@ test "every command says which file is missing, and none touches the other" with
     write_file("plan.txt", "install 3 {hardware}")
     left = saved_files()
 
-    stderr = "flyrail: the logbook in book is damaged: {lost} is missing. Restore a backup\n"
     for command in every_command {
-      expect run_command("book {command}") == CommandResult { exit_code: 3, stderr }
+      expect run_command("book {command}") == damaged("{lost} is missing")
       expect saved_files() == left
     }
 
@@ -1233,14 +1233,13 @@ test "every command says which file is missing, and none touches the other" with
 test "a logbook that has lost its last entry is refused, and left as it is" with scenarios {
   with_rail(() => {
     log(["hang 1 wall 200"])
-    whole = read_file_bytes("book/rail.0") else panic("the season is in this file")
+    whole = contents("book/rail.0")
     write_file("book/rail.0", whole[..whole.find_bytes("wall") else panic("it was logged")])
     left = saved_files()
 
-    loss = "it ends at entry 3, but entry 4 was confirmed"
-    stderr = "flyrail: the logbook in book is damaged: {loss}. Restore a backup\n"
+    refusal = damaged("it ends at entry 3, but entry 4 was confirmed")
     for command in ["out", "audit", "fit 300", "bricks 2 --add 1", "install 3 {hardware}"] {
-      expect run_command("book {command}") == CommandResult { exit_code: 3, stderr }
+      expect run_command("book {command}") == refusal
       expect saved_files() == left
     }
 
@@ -1274,8 +1273,8 @@ fn copy_folder(from: Str, to: Str) {
 
 // Runs a scene on a logbook with one empty set, and a copy of it in the folder "copy".
 fn with_copy(scene: fn()) {
-  scenarios.run(main, autostart: false, () => {
-    log(["install 1 --rating 1000 --capacity 30 --brick 25 --tolerance 15"])
+  with_machine(() => {
+    log(["install 1 {big_hardware}"])
     copy_folder("book", "copy")
     scene()
   })
@@ -1479,7 +1478,7 @@ test "a logbook with no tally is used with a warning, until a change starts one"
 
 test "the empty files that a crash in the first install leaves are no logbook" with scenarios {
   left = each(log_files[..1], log_files[1..], log_files[..])
-  scenarios.run(main, autostart: false, () => {
+  with_machine(() => {
     for name in left { write_file("book/{name}", []) }
     for command in ["out", "bricks 1 --add 1", "opening Hamlet", "out"] {
       result = run_command("book {command}")
@@ -1540,7 +1539,7 @@ test "a logbook that's being started is never taken for one that has lost a file
     ("install 1 {hardware}", "status"),
     ("install 1 {hardware}", "install 2 {hardware}"),
   )
-  scenarios.run(main, autostart: false, () => {
+  with_machine(() => {
     check_concurrent("book {first}", "book {second}", reads: ["book status"], busy: ["is busy"])
   })
 }
