@@ -11,40 +11,14 @@ import server/scenarios {
   CommandResult, check_all_or_nothing, check_concurrent, main_host, move_clock, power_loss,
   read_file, read_file_bytes, remove_file, run_command, start_command, write_file,
 }
-
-const hardware = "--rating 500 --capacity 10 --brick 25 --tolerance 15"
-const hardware_in_words = "rated for 500 lb, holds 10 bricks of 25 lb, tolerance 15 lb"
-const big_hardware = "--rating 1000 --capacity 30 --brick 25 --tolerance 15"
-const tally_file = "book/rail.tally"
-
-// What the simulated clock says when a scene begins.
-const start_time = "2027-03-01 09:00:00 UTC"
+import ./scenes/helpers {
+  big_hardware, changeover_plan, contents, copy_folder, damaged, expect_failed_plan, expect_refused,
+  hardware, hardware_in_words, has_tallied, is_checkpointed, log, log_files, long_name, printed,
+  saved_files, start_time, tally_file, with_copy, with_rail,
+}
 
 // Runs a scene on a machine that has no logbook yet.
-fn with_machine(scene: fn()) { scenarios.run(main, autostart: false, scene) }
-
-// Runs a scene on a rail with two sets. Set 1 carries a drop, in weight, and set 2 is empty.
-fn with_rail(scene: fn()) {
-  with_machine(() => {
-    log(["install 2 {hardware}", "install 1 {hardware}", "hang 1 drop 100 --add 4"])
-    scene()
-  })
-}
-
-fn log(commands: [Text]) {
-  for command in commands { expect run_command("book {command}").exit_code == 0 }
-}
-
-fn printed(command: Str) -> List<Text> {
-  result = run_command("book {command}")
-  expect (result.exit_code, result.stderr) == (0, "")
-  result.stdout.lines().map(line => Text(line))
-}
-
-fn expect_refused(command: Str, reason: Str) {
-  expect run_command("book {command}")
-    == CommandResult { exit_code: 1, stderr: "flyrail: refused: {reason}\n" }
-}
+pub fn with_machine(scene: fn()) { scenarios.run(main, autostart: false, scene) }
 
 test "each change is confirmed, with how it left the set" with scenarios {
   with_rail(() => {
@@ -296,19 +270,6 @@ test "advice aims at the nearest count that fits, and a lockout silences it" wit
 fn planned(text: Str) -> List<Text> {
   write_file("plan.txt", text)
   printed("plan plan.txt")
-}
-
-fn expect_failed_plan(contents: [u8], exit_code: Int, message: Str) {
-  write_file("plan.txt", contents)
-  (files, audit) = (saved_files(), run_command("book audit"))
-  failure = CommandResult { exit_code, stderr: "flyrail: {message}\n" }
-  expect run_command("book plan plan.txt --try") == failure
-  expect saved_files() == files
-  expect run_command("book plan plan.txt") == failure
-  expect run_command("book audit") == audit
-
-  // The rules are checked with the log open, and opening it may trim its padding.
-  if exit_code != 1 { expect saved_files() == files }
 }
 
 // Runs a scene on a logbook that this plan has started, once the plan has printed this report.
@@ -1048,8 +1009,6 @@ test "whatever fails, the first entry is there whole or there's no logbook" with
   })
 }
 
-const changeover = "install 3 {hardware}\nmove 1 drop 3 --pull 4 --add 4\nopening Lear\n"
-
 test "whatever fails, a plan is there whole or not at all" with scenarios {
   set_time_limit(120s)
 
@@ -1057,7 +1016,7 @@ test "whatever fails, a plan is there whole or not at all" with scenarios {
   (more, replaced): (Text, List<Text>) =
     each(("", []), ("hang 1 {long_name} 5\nbricks 2 --add 1", ["book/rail.0"]))
   with_rail(() => {
-    write_file("plan.txt", changeover + more)
+    write_file("plan.txt", changeover_plan + more)
     check_all_or_nothing("book plan plan.txt", reads: reads, ignored_files: may_lag + replaced)
   })
 }
@@ -1068,11 +1027,6 @@ test "whatever fails, a first plan is there whole or there's no logbook" with sc
     write_file("plan.txt", "install 1 {hardware}\nhang 1 drop 100 --add 4\nopening Lear")
     check_all_or_nothing("book plan plan.txt", reads: reads, ignored_files: may_lag)
   })
-}
-
-fn has_tallied(entries: Size) -> Bool {
-  read_file(tally_file) is some(saved)
-    and saved.starts_with("\{\"entries\":{entries},\"digest\":\"")
 }
 
 const may_be_lost =
@@ -1136,14 +1090,6 @@ test "after exit 4, status warns that a restart may lose the entry that it shows
   })
 }
 
-// One entry with this name is large enough to make a checkpoint due.
-const long_name: Text = "x".repeat(17_000)
-
-// The log moves to its other file at each checkpoint.
-fn is_checkpointed() -> Bool {
-  read_file_bytes("book/rail.1") is some(saved) and saved.contains("drop")
-}
-
 test "whatever fails during a checkpoint, the season is kept" with scenarios {
   set_time_limit(120s)
   command = "hang 1 {long_name} 150 --add 6"
@@ -1179,12 +1125,6 @@ test "whatever fails after a checkpoint, or during the next one, the season is k
     replaced: List<Text> = if is_due { ["book/rail.1"] } else { [] }
     check_all_or_nothing("book {command}", reads: reads, ignored_files: may_lag + replaced)
   })
-}
-
-const log_files: List<Text> = ["rail.0", "rail.1"]
-
-fn saved_files() -> List<List<u8>?> {
-  log_files.map(name => read_file_bytes("book/{name}")) + [read_file_bytes(tally_file)]
 }
 
 const every_command: List<Text> = [
@@ -1263,26 +1203,6 @@ fn run_after_wait(command: Str, meanwhile: fn(edit logbook.Logbook)) -> CommandR
 
   exit_code = waiting.wait_for_exit(1m) else panic("it has had its turn")
   CommandResult { exit_code, stdout: waiting.stdout(), stderr: waiting.stderr() }
-}
-
-fn contents(path: Str) -> List<u8> { read_file_bytes(path) else panic("it has been written") }
-
-fn copy_folder(from: Str, to: Str) {
-  for name in log_files + ["rail.tally"] { write_file("{to}/{name}", contents("{from}/{name}")) }
-}
-
-// Runs a scene on a logbook with one empty set, and a copy of it in the folder "copy".
-fn with_copy(scene: fn()) {
-  with_machine(() => {
-    log(["install 1 {big_hardware}"])
-    copy_folder("book", "copy")
-    scene()
-  })
-}
-
-fn damaged(reason: Str) -> CommandResult {
-  stderr = "flyrail: the logbook in book is damaged: {reason}. Restore a backup\n"
-  CommandResult { exit_code: 3, stderr }
 }
 
 test "a change that waits its turn is refused if entries have been lost meanwhile" with scenarios {
@@ -1527,7 +1447,7 @@ test "no question sees part of a plan, and no entry comes between its own" with 
     each("book audit", "book plan plan.txt --try", "book move 1 drop 2", "book opening Hamlet")
   (first, second) = each((plan, other), (other, plan))
   with_rail(() => {
-    write_file("plan.txt", changeover)
+    write_file("plan.txt", changeover_plan)
     check_concurrent(first, second, reads: ["book changes 1 --show Lear"], busy: ["is busy"])
   })
 }
