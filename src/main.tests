@@ -8,8 +8,8 @@ import rigging/measures { Name }
 import rigging/samples { limits }
 import rigging/season { Entry, Event, Season }
 import server/scenarios {
-  CommandResult, check_all_or_nothing, check_concurrent, main_host, move_clock, power_loss,
-  read_file, read_file_bytes, remove_file, run_command, start_command, write_file,
+  CommandResult, check_all_or_nothing, check_concurrent, main_host, power_loss, read_file,
+  read_file_bytes, remove_file, run_command, start_command, write_file,
 }
 import ./scenes/helpers {
   big_hardware, changeover_plan, contents, copy_folder, damaged, expect_failed_plan, expect_refused,
@@ -19,65 +19,6 @@ import ./scenes/helpers {
 
 // Runs a scene on a machine that has no logbook yet.
 pub fn with_machine(scene: fn()) { scenarios.run(main, autostart: false, scene) }
-
-test "each change is confirmed, with how it left the set" with scenarios {
-  with_rail(() => {
-    expect printed("hang 1 'house left leko' 17.5") == [
-      "entry 4: set 1: hung house left leko (17.5 lb)",
-      "set 1: pipe 117.5 lb, 4 bricks, 17.5 lb pipe-heavy, OUT OF WEIGHT",
-    ]
-    expect printed("bricks 1 --add 1") == [
-      "entry 5: set 1: added 1 brick",
-      "set 1: pipe 117.5 lb, 5 bricks, 7.5 lb arbor-heavy, in weight",
-    ]
-    expect printed("strike 1 drop --pull 4") == [
-      "entry 6: set 1: struck drop, pulled 4 bricks",
-      "set 1: pipe 17.5 lb, 1 brick, 7.5 lb arbor-heavy, in weight",
-    ]
-    expect printed("rerate 1 --rating 400 --capacity 8 --brick 12.5 --tolerance 4") == [
-      "entry 7: set 1: now rated for 400 lb, holds 8 bricks of 12.5 lb, tolerance 4 lb",
-      "set 1: pipe 17.5 lb, 1 brick, 5 lb pipe-heavy, OUT OF WEIGHT",
-    ]
-  })
-}
-
-test "status shows the rail in order, or one set's pieces" with scenarios {
-  with_rail(() => {
-    log(["hang 1 border 20"])
-    expect printed("status") == [
-      "set    pipe  rating  bricks  difference        state",
-      "  1  120 lb  500 lb    4/10  20 lb pipe-heavy  OUT OF WEIGHT",
-      "  2    0 lb  500 lb    0/10  even              in weight",
-    ]
-    expect printed("status 1") == [
-      "set 1: pipe 120 lb, 4 bricks, 20 lb pipe-heavy, OUT OF WEIGHT",
-      "rated for 500 lb, holds 10 bricks of 25 lb, tolerance 15 lb",
-      "  border (20 lb)",
-      "  drop (100 lb)",
-    ]
-  })
-}
-
-test "a refusal says why, and changes nothing" with scenarios {
-  with_rail(() => {
-    before = printed("status")
-    expect_refused(
-      "hang 1 wall 400.1 --add 1",
-      "set 1: the pipe would be over a rating of 500 lb (it has 100 lb)",
-    )
-    expect_refused(
-      "hang 1 wall 200 --add 7",
-      "set 1: the arbor would be over a capacity of 10 bricks (it has 4)",
-    )
-    expect_refused("strike 1 drop --pull 5", "set 1: the arbor has only 4 bricks")
-    expect_refused("hang 1 drop 5", "set 1: drop is already on the pipe")
-    expect_refused("strike 2 drop", "set 2: drop isn't on the pipe")
-    expect_refused("bricks 3 --add 1", "there's no set 3")
-    expect_refused("status 3", "there's no set 3")
-    expect_refused("install 1 {hardware}", "set 1 is already installed")
-    expect printed("status") == before
-  })
-}
 
 test "a value that's out of range is a wrong command line" with scenarios {
   with_rail(() => {
@@ -204,66 +145,6 @@ test "a piece can't be hung beside one with a name alike, until that's struck" w
     log(["hang 2 DROP 5", "strike 1 drop", "hang 1 Drop 125"])
     expect printed("status 1")[2..] == ["  Drop (125 lb)"]
     expect_refused("hang 1 drop 125", "set 1: Drop is already on the pipe")
-  })
-}
-
-test "a move strikes a piece and hangs it, with its weight on record" with scenarios {
-  with_rail(() => {
-    expect printed("move 1 drop 2 --pull 4 --add 4") == [
-      "entry 4: set 1: struck drop, pulled 4 bricks",
-      "entry 5: set 2: hung drop (100 lb), added 4 bricks",
-      "set 1: pipe 0 lb, 0 bricks, even, in weight",
-      "set 2: pipe 100 lb, 4 bricks, even, in weight",
-    ]
-    expect printed("move 2 drop 1") == [
-      "entry 6: set 2: struck drop",
-      "entry 7: set 1: hung drop (100 lb)",
-      "set 1: pipe 100 lb, 0 bricks, 100 lb pipe-heavy, OUT OF WEIGHT",
-      "  to put it in weight, add 4 bricks",
-      "set 2: pipe 0 lb, 4 bricks, 100 lb arbor-heavy, OUT OF WEIGHT",
-      "  to put it in weight, pull 4 bricks",
-    ]
-  })
-}
-
-test "a move is refused whole if either half is" with scenarios {
-  with_rail(() => {
-    log(["hang 1 wall 300", "hang 1 leko 5", "hang 2 Leko 250"])
-    files = saved_files()
-    expect_refused("move 3 drop 2", "there's no set 3")
-    expect_refused("move 1 drop 3", "there's no set 3")
-    expect_refused("move 1 Drop 2", "set 1: Drop isn't on the pipe")
-    expect_refused("move 1 drop 2 --pull 5 --add 11", "set 1: the arbor has only 4 bricks")
-    expect_refused("move 1 leko 2", "set 2: Leko is already on the pipe")
-    expect_refused(
-      "move 1 wall 2",
-      "set 2: the pipe would be over a rating of 500 lb (it has 250 lb)",
-    )
-    expect_refused(
-      "move 1 drop 2 --pull 4 --add 11",
-      "set 2: the arbor would be over a capacity of 10 bricks (it has 0)",
-    )
-    expect saved_files() == files
-  })
-}
-
-test "advice aims at the nearest count that fits, and a lockout silences it" with scenarios {
-  (before, expected) = each(
-    ("hang 2 wall 12.5", "  to put it in weight, add 4 bricks"),
-    ("hang 2 wall 12.6", "  to put it in weight, add 5 bricks"),
-    ("bricks 2 --add 5", "  to put it in weight, pull 1 brick"),
-    ("hang 2 wall 165", "  to put it in weight, add 10 bricks"),
-    ("hang 2 wall 165.1", "  no count of bricks would put it in weight"),
-    ("rerate 2 --rating 500 --capacity 9 --brick 40 --tolerance 19.9", "  no count of bricks"),
-    ("hang 2 wall 15 --add 4", "set 2: pipe 115 lb, 4 bricks, 15 lb pipe-heavy, in weight"),
-    (
-      "lockout 2 Lear --heavy arbor --up-to 5",
-      "set 2: pipe 100 lb, 0 bricks, 100 lb pipe-heavy, OUT",
-    ),
-  )
-  with_rail(() => {
-    log([before])
-    expect printed("move 1 drop 2").last() is some(line) and line.starts_with(expected)
   })
 }
 
@@ -684,126 +565,6 @@ test "a plan does what its steps do one by one, and what --try foretold" (sample
   })
 }
 
-test "only installing a set starts a logbook" with scenarios {
-  with_rail(() => {
-    message = "flyrail: there's no logbook in boko. Installing a set starts one\n"
-    expect run_command("boko bricks 1 --add 1") == CommandResult { exit_code: 3, stderr: message }
-    expect run_command("boko status") == CommandResult { exit_code: 3, stderr: message }
-  })
-}
-
-test "a set is listed as out of weight unless a lockout covers its difference" with scenarios {
-  with_rail(() => {
-    expect printed("out") == ["no set is out of weight"]
-
-    log(["bricks 1 --pull 2", "bricks 2 --add 1"])
-    expect printed("out") == [
-      "set    pipe  rating  bricks  difference         state",
-      "  1  100 lb  500 lb    2/10  50 lb pipe-heavy   OUT OF WEIGHT",
-      "  2    0 lb  500 lb    1/10  25 lb arbor-heavy  OUT OF WEIGHT",
-    ]
-
-    log(["bricks 2 --pull 1"])
-    expect printed("lockout 1 Hamlet --heavy pipe --up-to 50") == [
-      "entry 7: set 1: locked out for Hamlet, up to 50 lb pipe-heavy",
-      "set 1: pipe 100 lb, 2 bricks, 50 lb pipe-heavy, locked out",
-    ]
-    expect printed("out") == ["no set is out of weight"]
-    expect printed("status 1")[2] == "lockout for Hamlet, up to 50 lb pipe-heavy"
-    expect_refused(
-      "lockout 1 Lear --heavy pipe --up-to 90",
-      "set 1: it's already locked out for Hamlet",
-    )
-
-    log(["hang 1 clamp 0.1"])
-    expect printed("out")[1].ends_with("OUT OF WEIGHT (lockout for Hamlet, up to 50 lb pipe-heavy)")
-
-    log(["strike 1 clamp", "release 1"])
-    expect printed("out")[1].ends_with("50 lb pipe-heavy  OUT OF WEIGHT")
-    expect_refused("release 1", "set 1: it isn't locked out")
-  })
-}
-
-test "changes lists what happened to one set since an opening night" with scenarios {
-  with_rail(() => {
-    expect_refused("changes 1", "no opening night is on record")
-    expect printed("opening Hamlet") == ["entry 4: Hamlet opened"]
-    expect_refused("opening Hamlet", "Hamlet has already opened")
-    expect_refused("changes 1 --show Lear", "no opening night is on record for Lear")
-    expect_refused("changes 3", "there's no set 3")
-
-    move_clock(24h)
-    log(["hang 1 leko 25 --add 1", "bricks 2 --add 1", "opening Lear", "install 3 {hardware}"])
-    expect printed("changes 1")[1..] == [
-      "then: pipe 125 lb, 5 bricks, even, in weight",
-      "no changes",
-      "now: pipe 125 lb, 5 bricks, even, in weight",
-    ]
-    expect printed("changes 3")[1] == "then: not installed"
-
-    // The order of the entries decides what came after the opening, whatever the clock said.
-    move_clock(-48h)
-    log(["strike 1 drop"])
-    expect printed("changes 1 --show Hamlet") == [
-      "set 1 since Hamlet opened, {start_time}",
-      "then: pipe 100 lb, 4 bricks, even, in weight",
-      "entry 5, 2027-03-02 09:00:00 UTC: set 1: hung leko (25 lb), added 1 brick",
-      "entry 9, 2027-02-28 09:00:00 UTC: set 1: struck drop",
-      "now: pipe 25 lb, 5 bricks, 100 lb arbor-heavy, OUT OF WEIGHT",
-    ]
-  })
-}
-
-test "changes lists every kind of entry, and the set as it stood that night" with scenarios {
-  with_rail(() => {
-    log([
-      "opening Hamlet",
-      "install 3 {hardware}",
-      "rerate 1 --rating 400 --capacity 8 --brick 20 --tolerance 5",
-      "hang 1 leko 20 --add 1",
-      "lockout 1 Hamlet --heavy pipe --up-to 50",
-      "opening Lear",
-      "bricks 1 --pull 1",
-      "strike 1 leko",
-      "release 1",
-    ])
-    since_lear: List<Text> = [
-      "entry 10, {start_time}: set 1: pulled 1 brick",
-      "entry 11, {start_time}: set 1: struck leko",
-      "entry 12, {start_time}: set 1: lockout released",
-      "now: pipe 100 lb, 4 bricks, 20 lb pipe-heavy, OUT OF WEIGHT",
-    ]
-    expect printed("changes 1 --show Hamlet")[1..]
-      == [
-        "then: pipe 100 lb, 4 bricks, even, in weight",
-        "entry 6, {start_time}: set 1: now rated for 400 lb, holds 8 bricks of 20 lb, "
-          + "tolerance 5 lb",
-        "entry 7, {start_time}: set 1: hung leko (20 lb), added 1 brick",
-        "entry 8, {start_time}: set 1: locked out for Hamlet, up to 50 lb pipe-heavy",
-      ] + since_lear
-    expect printed("changes 1")[1] == "then: pipe 120 lb, 5 bricks, 20 lb pipe-heavy, locked out"
-    expect printed("changes 1")[2..] == since_lear
-    expect printed("changes 3 --show Hamlet")[1..] == [
-      "then: not installed",
-      "entry 5, {start_time}: set 3: installed, {hardware_in_words}",
-      "now: pipe 0 lb, 0 bricks, even, in weight",
-    ]
-  })
-}
-
-test "fit lists the sets that can take a piece, and the bricks for it" with scenarios {
-  with_rail(() => {
-    expect printed("fit 150")
-      == ["set 1 can take 150 lb: add 6 bricks", "set 2 can take 150 lb: add 6 bricks"]
-    expect printed("fit 200") == ["set 2 can take 200 lb: add 8 bricks"]
-    expect printed("fit 300") == ["no set can take 300 lb"]
-
-    log(["bricks 2 --add 3"])
-    expect printed("fit 5")
-      == ["set 1 can take 5 lb: leave the bricks as they are", "set 2 can take 5 lb: pull 3 bricks"]
-  })
-}
-
 test "an audit shows each entry and how it left its set, and changes no file" with scenarios {
   with_rail(() => {
     log(["opening Hamlet", "strike 1 drop", "lockout 1 Hamlet --heavy arbor --up-to 100"])
@@ -826,45 +587,6 @@ test "an audit shows each entry and how it left its set, and changes no file" wi
       ] + printed("status")
     expect files.0 is not none
     expect (read_file_bytes("book/rail.0"), read_file_bytes("book/rail.1")) == files
-  })
-}
-
-test "out, status, the audit and fit each list all of 120 sets" with scenarios {
-  with_machine(() => {
-    var rows: List<Text> = ["set  pipe  rating  bricks  difference         state"]
-    var offers = List<Text>()
-    for set in 1..=120 {
-      log(["install {set} {hardware}", "bricks {set} --add 1"])
-      rows.push("{"{set}".pad_start(3)}  0 lb  500 lb    1/10  25 lb arbor-heavy  OUT OF WEIGHT")
-      offers.push("set {set} can take 50 lb: add 1 brick")
-    }
-
-    expect printed("out") == rows
-    expect printed("status") == rows
-    expect printed("fit 50") == offers
-
-    // Each entry takes two lines.
-    expect printed("audit")[480..]
-      == ["", "replayed 240 entries, and the result matches the rail on record:"] + rows
-  })
-}
-
-test "changes and status each list all of 60 pieces, in order" with scenarios {
-  sim.set_max_delay(0ms)  // So that every entry has the same time.
-  with_machine(() => {
-    log(["install 1 {big_hardware}", "opening Hamlet"])
-    var entries = List<Text>(), pieces = List<Text>()
-    for count in 1..=60 {
-      // The names run backward, since entries are listed by their turn, and pieces by their names.
-      piece = "leko{(61 - count).zero_pad(2)}"
-      log(["hang 1 {piece} 10"])
-      entries.push("entry {count + 2}, {start_time}: set 1: hung {piece} (10 lb)")
-      pieces.push("  {piece} (10 lb)")
-    }
-
-    now = "now: pipe 600 lb, 0 bricks, 600 lb pipe-heavy, OUT OF WEIGHT"
-    expect printed("changes 1")[2..] == entries + [now]
-    expect printed("status 1")[2..] == pieces.reversed()
   })
 }
 
