@@ -33,6 +33,17 @@ pub fn with_copy(scene: fn()) {
   })
 }
 
+// Runs a scene on a logbook that this plan has started, once the plan has printed this report.
+pub fn with_plan(plan: [Text], report: [Text], scene: fn()) {
+  with_machine(() => {
+    write_file("rail.txt", plan.join("\n") + "\n")
+    result = run_command("book plan rail.txt")
+    expect result.exit_code == 0
+    expect result.stdout.lines().map(line => Text(line)) == report
+    scene()
+  })
+}
+
 pub fn log(commands: [Text]) {
   for command in commands { expect run_command("book {command}").exit_code == 0 }
 }
