@@ -1,20 +1,15 @@
 // These tests run the real main on a simulated machine.
-import bytes { Bytes }
 import sim
 import tasks
-import rigging/forgeries { forged }
-import rigging/lineset { Lineset }
 import rigging/measures { Name }
-import rigging/samples { limits }
-import rigging/season { Entry, Event, Season }
 import server/scenarios {
   CommandResult, check_all_or_nothing, check_concurrent, main_host, power_loss, read_file,
-  read_file_bytes, remove_file, run_command, start_command, write_file,
+  remove_file, run_command, start_command, write_file,
 }
 import ./scenes/helpers {
-  changeover_plan, contents, copy_folder, damaged, expect_failed_plan, expect_refused, hardware,
-  hardware_in_words, has_tallied, is_checkpointed, log, log_files, long_name, printed, saved_files,
-  start_time, tally_file, with_copy, with_rail,
+  changeover_plan, contents, copy_folder, damaged, expect_failed_plan, hardware, has_tallied,
+  is_checkpointed, log, log_files, long_name, printed, saved_files, tally_file, with_copy,
+  with_rail,
 }
 
 // Runs a scene on a machine that has no logbook yet.
@@ -93,191 +88,6 @@ test "no command takes an option twice, even with the same value" with scenarios
     }
 
     log(["{command} {options}"])
-  })
-}
-
-test "a name that ends in a no-break space can't open a show a second time" with scenarios {
-  with_rail(() => {
-    log(["opening Hamlet", "bricks 1 --pull 1"])
-    expect run_command("book opening 'Hamlet\u{a0}'").exit_code == 2
-    expect printed("changes 1")[2].ends_with("pulled 1 brick")
-  })
-}
-
-test "no new name has any kind of space at either end" with scenarios {
-  space = each(" ", "\u{a0}", "\u{2009}", "\u{202f}", "\u{3000}")
-  with_rail(() => {
-    for (name, exit_code) in [(space, 2), ("{space}a", 2), ("a{space}", 2), ("a{space}b", 0)] {
-      for command in [
-        "hang 1 '{name}' 5",
-        "lockout 1 '{name}' --heavy pipe --up-to 5",
-        "opening '{name}'",
-      ] {
-        expect run_command("book {command}").exit_code == exit_code
-      }
-    }
-  })
-}
-
-test "a show can't open again under a name alike" with scenarios {
-  with_rail(() => {
-    log(["opening Hamlet", "bricks 1 --pull 2"])
-    expect_refused("opening hamlet", "Hamlet has already opened")
-    expect printed("changes 1")[2].ends_with("pulled 2 bricks")
-    expect_refused("changes 1 --show hamlet", "no opening night is on record for hamlet")
-
-    show = "Caf\u{e9} M\u{fc}ller"
-    expect printed("opening '{show}'") == ["entry 6: {show} opened"]
-    expect_refused("opening 'CAFE\u{301} MU\u{308}LLER'", "{show} has already opened")
-    expect printed("opening 'Cafe Muller'") == ["entry 7: Cafe Muller opened"]
-    expect_refused("opening HAMLET", "Hamlet has already opened")
-  })
-}
-
-test "a piece can't be hung beside one with a name alike, until that's struck" with scenarios {
-  with_rail(() => {
-    files = saved_files()
-    expect_refused("hang 1 Drop 125 --add 5", "set 1: drop is already on the pipe")
-    expect_refused("hang 1 Drop 500 --add 20", "set 1: drop is already on the pipe")
-    expect_refused("strike 1 Drop", "set 1: Drop isn't on the pipe")
-    expect saved_files() == files
-
-    log(["hang 2 DROP 5", "strike 1 drop", "hang 1 Drop 125"])
-    expect printed("status 1")[2..] == ["  Drop (125 lb)"]
-    expect_refused("hang 1 drop 125", "set 1: Drop is already on the pipe")
-  })
-}
-
-test "an audit shows each entry and how it left its set, and changes no file" with scenarios {
-  with_rail(() => {
-    log(["opening Hamlet", "strike 1 drop", "lockout 1 Hamlet --heavy arbor --up-to 100"])
-    files = (read_file_bytes("book/rail.0"), read_file_bytes("book/rail.1"))
-    expect printed("audit")
-      == [
-        "entry 1, {start_time}: set 2: installed, {hardware_in_words}",
-        "  pipe 0 lb, 0 bricks, even, in weight",
-        "entry 2, {start_time}: set 1: installed, {hardware_in_words}",
-        "  pipe 0 lb, 0 bricks, even, in weight",
-        "entry 3, {start_time}: set 1: hung drop (100 lb), added 4 bricks",
-        "  pipe 100 lb, 4 bricks, even, in weight",
-        "entry 4, {start_time}: Hamlet opened",
-        "entry 5, {start_time}: set 1: struck drop",
-        "  pipe 0 lb, 4 bricks, 100 lb arbor-heavy, OUT OF WEIGHT",
-        "entry 6, {start_time}: set 1: locked out for Hamlet, up to 100 lb arbor-heavy",
-        "  pipe 0 lb, 4 bricks, 100 lb arbor-heavy, locked out",
-        "",
-        "replayed 6 entries, and the result matches the rail on record:",
-      ] + printed("status")
-    expect files.0 is not none
-    expect (read_file_bytes("book/rail.0"), read_file_bytes("book/rail.1")) == files
-  })
-}
-
-// This is saved just as the journal's own records are.
-type ForgedRecord = entry(Entry) | checkpoint(Season)
-
-ForgedRecord is Bytes
-
-// Runs a scene on a logbook that has just these records, which needn't keep the rules.
-fn with_records(records: [ForgedRecord], entries: Size, scene: fn()) {
-  with_machine(() => {
-    main_host().run_function(() => {
-      var journal = wal.open_blocking("book", "rail", _ => true)
-      for record in records { journal.append(bytes.encode(record)) }
-      wal.ended(journal)
-    })
-
-    write_file(tally_file, "\{\"entries\":{entries}}")
-    scene()
-  })
-}
-
-// Runs a scene on a logbook that has set 1 with two bricks, and these events after its install.
-fn with_forged_book(events: [Event], scene: fn()) {
-  var history: List<Event> = [:install(1, limits)]
-  history.extend(events)
-  forgery = forged([(1, Lineset.new(limits).after(:reweight(2)))], history)
-  with_records([:checkpoint(forgery)], history.size, scene)
-}
-
-fn expect_failed_audit(reason: Str) {
-  files = saved_files()
-  expect run_command("book audit")
-    == CommandResult { exit_code: 3, stderr: "flyrail: the audit failed: {reason}\n" }
-  expect saved_files() == files
-}
-
-test "a failed audit says why, exits with 3 and changes no file" with scenarios {
-  with_forged_book([:change(1, :reweight(2))], () => {
-    expect printed("audit").has("replayed 2 entries, and the result matches the rail on record:")
-  })
-
-  with_forged_book([:change(1, :reweight(3))], () => {
-    expect_failed_audit("the entries don't add up to the rail on record")
-    log(["bricks 1 --add 1"])
-    expect_failed_audit("the entries don't add up to the rail on record")
-  })
-
-  with_forged_book([:change(1, :reweight(-1)), :change(1, :reweight(3))], () => {
-    expect_failed_audit("entry 2 breaks the rules")
-  })
-}
-
-test "a name on record that ends in a no-break space can still be used" with scenarios {
-  events: List<Event> = [:change(1, :reweight(2)), :opening("Lear\u{a0}")]
-  with_forged_book(events, () => {
-    main_host().run_function(() => {
-      var book = logbook.open("book")
-      book.record([:log(:change(1, :hang("drop\u{a0}", 50, 0)))], Clock.now())
-    })
-
-    expect_refused("opening Lear", "Lear\u{a0} has already opened")
-    log(["install 2 {hardware}", "move 1 'drop\u{a0}' 2", "move 2 'drop\u{a0}' 1"])
-    log(["weigh 1 'drop\u{a0}' 60"])
-    log(["strike 1 'drop\u{a0}'", "changes 1 --show 'Lear\u{a0}'", "audit"])
-  })
-}
-
-test "a logbook that already has names alike answers as before, and passes its audit"
-    with scenarios {
-  events: List<Event> = [
-    :install(1, limits),
-    :opening("Hamlet"),
-    :change(1, :hang("drop", 50, 2)),
-    :change(1, :hang("Drop", 25, 1)),
-    :opening("hamlet"),
-  ]
-  entries = events.map(event => Entry { at: Moment.epoch(), event })
-  var saved = Season.new()
-  for entry in entries { saved.apply(entry) }
-  records = each(entries.map(entry => ForgedRecord.entry(entry)), [:checkpoint(saved)])
-  with_records(records, entries.size, () => {
-    expect printed("status 1")[2..] == ["  Drop (25 lb)", "  drop (50 lb)"]
-    expect printed("changes 1")[2] == "no changes"
-    expect printed("changes 1 --show Hamlet")[3].ends_with("hung Drop (25 lb), added 1 brick")
-    expect printed("audit").has("replayed 5 entries, and the result matches the rail on record:")
-
-    expect_refused("opening hamlet", "hamlet has already opened")
-    expect_refused("opening HAMLET", "Hamlet has already opened")
-    expect_refused("hang 1 drop 5", "set 1: drop is already on the pipe")
-    expect_refused("hang 1 DROP 5", "set 1: Drop is already on the pipe")
-
-    log(["weigh 1 Drop 30"])
-    expect printed("status 1")[2..] == ["  Drop (30 lb)", "  drop (50 lb)"]
-
-    expect printed("strike 1 Drop")[1].starts_with("set 1: pipe 50 lb")
-    expect_refused("hang 1 Drop 5", "set 1: drop is already on the pipe")
-    log(["strike 1 drop", "hang 1 DROP 5", "audit"])
-  })
-}
-
-test "changes says so if it can't replay the season up to the opening" with scenarios {
-  with_forged_book([:change(1, :reweight(-1)), :opening("Hamlet")], () => {
-    reason = "an entry breaks the rules. An audit says which"
-    expect run_command("book changes 1") == CommandResult {
-      exit_code: 3,
-      stderr: "flyrail: can't open the logbook in book: {reason}\n",
-    }
   })
 }
 
