@@ -1,6 +1,9 @@
 // What the scenes in this folder share. A scene runs the real main on a simulated machine, with its
 // logbook in the folder "book".
-import server/scenarios { CommandResult, read_file, read_file_bytes, run_command, write_file }
+import journal/logbook
+import server/scenarios {
+  CommandResult, main_host, read_file, read_file_bytes, run_command, start_command, write_file,
+}
 import ../main { with_machine }
 
 pub const hardware = "--rating 500 --capacity 10 --brick 25 --tolerance 15"
@@ -52,6 +55,21 @@ pub fn printed(command: Str) -> List<Text> {
   result = run_command("book {command}")
   expect (result.exit_code, result.stderr) == (0, "")
   result.stdout.lines().map(line => Text(line))
+}
+
+// Runs a command that has to wait its turn, behind one that has the logbook open until `meanwhile`
+// returns.
+pub fn run_after_wait(command: Str, meanwhile: fn(edit logbook.Logbook)) -> CommandResult {
+  waiting = main_host().run_function(() => {
+    var book = logbook.open("book")
+    started = start_command("book {command}")
+    expect started.wait_for_exit(1s) is none
+    meanwhile(edit book)
+    started
+  })
+
+  exit_code = waiting.wait_for_exit(1m) else panic("it has had its turn")
+  CommandResult { exit_code, stdout: waiting.stdout(), stderr: waiting.stderr() }
 }
 
 pub fn expect_refused(command: Str, reason: Str) {
