@@ -1,7 +1,7 @@
 // The command line and the output. The other tests that run the real main are in scenes/, by
 // subject.
-import server/scenarios { run_command, start_command }
-import ./scenes/helpers { expect_failed_plan, hardware, log, saved_files, with_rail }
+import server/scenarios { CommandResult, run_command, start_command }
+import ./scenes/helpers { expect_failed_plan, hardware, log, printed, saved_files, with_rail }
 
 // Runs a scene on a machine that has no logbook yet.
 pub fn with_machine(scene: fn()) { scenarios.run(main, autostart: false, scene) }
@@ -79,6 +79,33 @@ test "no command takes an option twice, even with the same value" with scenarios
     }
 
     log(["{command} {options}"])
+  })
+}
+
+test "of a repeat and another mistake, the one that's met first is reported" with scenarios {
+  (command, message) = each(
+    ("bricks 1 --add 1 --add x", "--add was given twice"),
+    ("bricks --add 1 --add=2 --help", "--add was given twice"),
+    ("out --all --all", "unknown option --all"),
+    ("plan --try --try", "too few arguments for FILE: expected 1"),
+  )
+  with_machine(() => {
+    expect run_command("book {command}")
+      == CommandResult { exit_code: 2, stderr: "flyrail: {message} (see --help)\n" }
+  })
+}
+
+test "the help for install explains each limit" with scenarios {
+  with_machine(() => {
+    expect printed("install --help") == [
+      "usage: flyrail LOGBOOK install [options] SET",
+      "add an empty lineset",
+      "  --rating LB        the most that the batten may carry (required)",
+      "  --capacity BRICKS  the most bricks that the arbor holds (required)",
+      "  --brick LB         the weight of one brick (required)",
+      "  --tolerance LB     how far the pipe and the arbor may differ (required)",
+      "  -h, --help",
+    ]
   })
 }
 

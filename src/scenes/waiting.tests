@@ -2,7 +2,10 @@
 import sim
 import tasks
 import rigging/measures { Name }
-import server/scenarios { CommandResult, remove_file, run_command, write_file }
+import server/scenarios {
+  CommandResult, main_host, remove_file, run_command, start_command, write_file,
+}
+import server/wal
 import ./helpers {
   contents, copy_folder, damaged, hardware, log, log_files, long_name, run_after_wait, saved_files,
   tally_file, with_copy,
@@ -63,6 +66,19 @@ test "a change gives up if it hasn't had its turn in 20 s" with scenarios {
     result = run_after_wait("bricks 1 --add 1", _ => { _ = tasks.sleep(20s) })
     stderr = "flyrail: the logbook in book is busy with another command. Try again\n"
     expect result == CommandResult { exit_code: 3, stderr }
+  })
+}
+
+test "a change waits about as long for an earlier version, which locks only the log"
+    with scenarios {
+  with_copy(() => {
+    main_host().run_function(() => {
+      held = wal.open_blocking("book", "rail", _ => true)
+      change = start_command("book bricks 1 --add 1")
+      expect change.wait_for_exit(17s) is none
+      expect change.wait_for_exit(6s) == 3 and change.stderr().contains("is busy")
+      wal.ended(held)
+    })
   })
 }
 
