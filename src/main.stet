@@ -6,7 +6,8 @@ import crew/arguments { Arguments }
 import crew/commands { RefusedLine }
 import crew/failures
 import crew/plans { BadPlan }
-import journal/logbook { Trouble }
+import journal/reading
+import journal/trouble { Trouble }
 import rigging/history { Discrepancy }
 import rigging/ledger
 import rigging/season { Refusal }
@@ -34,7 +35,7 @@ fn main() -> u8 {
   claim if history.audit failed _ { result == 3 }
   claim result != 0
     or every cli.read<Arguments> returned asked { asked.command is not :audit }
-    or any logbook.read returned on_record { ledger.adds_up(on_record) }
+    or any reading.read returned on_record { ledger.adds_up(on_record) }
 
   given = cli.read<Arguments>("flyrail", reject_repeats: true) catch e { return cli.report(e) }
   if arguments.repeated_option(Env.args().map(word => word[..])) is some(option) {

@@ -3,7 +3,9 @@ pub module
 
 import cli
 import error
-import journal/logbook { Trouble }
+import journal/logbook
+import journal/reading
+import journal/trouble { Trouble }
 import rigging/changeover { Move, RefusedStep, Step }
 import rigging/history { Discrepancy }
 import rigging/season { Refusal, Season }
@@ -56,18 +58,18 @@ pub fn run(folder: Path, command: Command<cli.File>) -> Text
   ]
 
   match command {
-    :status(none) => reports.rail(logbook.read(folder))
-    :status(some(set)) => reports.one_set(logbook.read(folder), set)
-    :out => reports.out_of_weight(logbook.read(folder))
+    :status(none) => reports.rail(reading.read(folder))
+    :status(some(set)) => reports.one_set(reading.read(folder), set)
+    :out => reports.out_of_weight(reading.read(folder))
     :changes(set, since) => reports.changes(
-      logbook.read(folder),
+      reading.read(folder),
       set,
       since.show,
     ) catch Discrepancy(_) {
       fail Trouble.unreadable(error.other("an entry breaks the rules. An audit says which"))
     }
-    :fit(weight) => reports.fit(logbook.read(folder), weight)
-    :audit => reports.audit(logbook.read(folder))
+    :fit(weight) => reports.fit(reading.read(folder), weight)
+    :audit => reports.audit(reading.read(folder))
     :plan(file, trial) => run_plan(folder, plans.read(file.path()), trial.is_trial)
     else => record_step(folder, command.step() else panic("every other command is a step"))
   }
@@ -97,9 +99,9 @@ fn run_plan(folder: Path, plan: Plan, is_trial: Bool) -> Text {
 
 fn try_plan(folder: Path, plan: Plan) -> Text {
   season = if can_start_logbook(plan.steps) {
-    logbook.whole_season(folder)
+    reading.whole_season(folder)
   } else {
-    logbook.read(folder)
+    reading.read(folder)
   }
 
   outcome = changeover.outcome(season, plan.steps, Clock.now())

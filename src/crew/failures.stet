@@ -3,7 +3,7 @@ pub module
 
 import io
 import system
-import journal/logbook { Trouble }
+import journal/trouble { Trouble }
 import rigging/history { Discrepancy }
 import rigging/lineset
 import rigging/season { Refusal }

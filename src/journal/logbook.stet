@@ -1,35 +1,19 @@
-// A season that's kept in a folder, as a write-ahead log.
+// Opening a logbook for a change, and recording the change in its write-ahead log.
 pub module
 
-import backoff
-import error
 import io
 import rigging/changeover { RefusedStep, Step }
 import rigging/season { Season }
 import server/wal
-import ./records
-import ./tally { Tally }
-
-const log_name = "rail"
-const first_file: Text = "{log_name}.0"
-const second_file: Text = "{log_name}.1"
+import ./checks { check_against, has_all, load_tally }
+import ./reading
+import ./records { log_name }
+import ./tally
+import ./trouble { Trouble }
+import ./waiting
 
 // This is a few hundred entries. A season is too short to reach the log's own default.
 const checkpoint_bytes = 16 * 1024
-
-const longest_wait = 20s
-
-pub type Trouble =
-  | no_logbook
-  | missing_file(name: Text)
-  | lost_entries(found: Size, confirmed: Size)
-  | other_entries(confirmed: Size)
-  // It lacks entries that were confirmed when a change began to wait, as does its tally.
-  | replaced
-  | busy
-  | unreadable(error.Error)
-  | not_saved(error.Error)
-  | maybe_saved(error.Error)  // The disk failed, and the entry couldn't be taken back out.
 
 // While one is open, no other process can write to its folder's log.
 pub unique type Logbook {
@@ -41,17 +25,17 @@ pub unique type Logbook {
 
 // If the steps that it's wanted for would be refused, it starts no logbook.
 pub fn open_or_create(folder: Path, steps: [Step] = []) -> Logbook fails RefusedStep | Trouble {
-  claim before open_log(_) { whole_season returned _ }
+  claim before open_log(_) { reading.whole_season returned _ }
 
-  season = whole_season(folder)
+  season = reading.whole_season(folder)
   if season.entries.is_empty() { _ = changeover.outcome(season, steps, Clock.now()) }
   open_log(folder)
 }
 
 pub fn open(folder: Path) -> Logbook fails Trouble {
-  claim before open_log(_) { whole_season returned _ }
+  claim before open_log(_) { reading.whole_season returned _ }
 
-  _ = read(folder)
+  _ = reading.read(folder)
   book = open_log(folder)
 
   // The read may have seen a first entry that a failing disk has lost since.
@@ -72,7 +56,7 @@ fn open_log(folder: Path) -> Logbook fails Trouble {
   }
 
   turn = take_turn(folder)
-  (season, log) = when_free(() => {
+  (season, log) = waiting.when_free(() => {
     var replayed = Season.new()
     var opened = wal.open_blocking(folder, log_name, saved => records.replay(edit replayed, saved))
     opened.set_checkpoint_size(checkpoint_bytes)
@@ -87,20 +71,13 @@ fn open_log(folder: Path) -> Logbook fails Trouble {
 // the folder's, and one that had to wait reads the logbook again. It's none if there's no folder
 // yet.
 fn take_turn(folder: Path) -> io.Lock? fails Trouble {
-  lock(folder, 0s) catch :busy {
+  waiting.lock(folder, 0s) catch :busy {
     earlier = load_tally(folder)
-    turn = lock(folder, longest_wait)
-    (season, tallied) = checked_season(folder)
+    turn = waiting.lock(folder, waiting.longest_wait)
+    (season, tallied) = reading.checked_season(folder)
     check_against(earlier, season) catch _ { fail Trouble.replaced }
     if tallied is none and earlier is not none { tally.warn_of_none() }
     turn
-  }
-}
-
-fn lock(folder: Path, wait: Duration) -> io.Lock? fails Trouble {
-  io.Folder.open_to_edit(folder).lock(wait) catch e {
-    if e.reason is :missing { return none }
-    fail if e.reason is :busy { Trouble.busy } else { Trouble.unreadable(error.other("{e}")) }
   }
 }
 
@@ -147,115 +124,4 @@ pub fn Logbook.record(edit self, steps: [Step], at: Moment) fails RefusedStep | 
 
   // This comes after the commit, or the checkpoint would leave the entries out.
   @log.checkpoint_if_due(put => put(records.encode_checkpoint(@season)))
-}
-
-// Rebuilds the season without writing or locking anything.
-pub fn read(folder: Path) -> Season fails Trouble {
-  claim never uses files except [files.read]
-  claim if succeeds { whole_season returned result }
-
-  season = whole_season(folder)
-
-  // A crash during the very first entry can leave a log with nothing in it.
-  if season.entries.is_empty() { fail Trouble.no_logbook }
-  season
-}
-
-// Reads as `read` does, but the season has no entries if there's no log.
-pub fn whole_season(folder: Path) -> Season fails Trouble {
-  claim if succeeds {
-    any tally.load returned tallied { has_all(result, tallied) }
-  }
-
-  claim if succeeds and Log.line never called {
-    any tally.load returned tallied { result.entries.size == (tallied?.entries else 0) }
-  }
-
-  (season, tallied) = checked_season(folder)
-  found = season.entries.size
-  match tallied?.entries {
-    // A command was interrupted, or is still at work, so its entry may be only in memory.
-    some(confirmed) => if found > confirmed { tally.warn_of_later_entries(confirmed) }
-
-    // It isn't refused, since a logbook from before there were tallies has none, and nor has one
-    // whose first entry was followed by a crash.
-    none => if found > 0 { tally.warn_of_none() }
-  }
-
-  season
-}
-
-// Returns the season with its tally, and warns of nothing.
-fn checked_season(folder: Path) -> (Season, Tally?) fails Trouble {
-  // In the opposite order, an entry that's saved between the two would seem to have been lost.
-  claim before wal.read(_, _, _) { tally.load returned _ }
-
-  check_no_file_is_lost(folder)
-  tallied = load_tally(folder)
-  season = when_free(() => {
-    var replayed = Season.new()
-    wal.read(folder, log_name, saved => records.replay(edit replayed, saved))
-    replayed
-  }) catch :no_logbook {
-    Season.new()
-  }
-
-  check_against(tallied, season)
-  (season, tallied)
-}
-
-fn load_tally(folder: Path) -> Tally? fails Trouble {
-  tally.load(folder) catch e { fail Trouble.unreadable(e) }
-}
-
-fn check_against(tallied: Tally?, season: Season) fails Trouble {
-  claim succeeds == has_all(season, tallied)
-
-  Tally { entries: confirmed, digest } = tallied else return
-  found = season.entries.size
-  if found < confirmed { fail Trouble.lost_entries(found, confirmed) }
-  if digest is some(expected) and tally.digest(season.entries[..confirmed]) != expected {
-    fail Trouble.other_entries(confirmed)
-  }
-}
-
-// The season begins with the entries that were tallied, as far as the tally can tell.
-spec fn has_all(season: Season, tallied: Tally?) -> Bool {
-  Tally { entries, digest } = tallied else return true
-  entries <= season.entries.size
-    and (digest is none or digest == tally.digest(season.entries[..entries]))
-}
-
-// The log makes both of its files before it writes to either, and never removes one. Left to
-// itself, it would read a lone file as no log at all, and yet write on after it.
-fn check_no_file_is_lost(folder: Path) fails Trouble {
-  for (file, other) in [(first_file, second_file), (second_file, first_file)] {
-    // In the opposite order, a log that's started between the two looks would seem to lack a file.
-    if size_of(folder, file) is some(size) and size > 0 and size_of(folder, other) is none {
-      fail Trouble.missing_file(other)
-    }
-  }
-}
-
-// It's none if the file is missing.
-fn size_of(folder: Path, file: Str) -> Int? fails Trouble {
-  stat = io.stat("{folder}/{file}") catch e { fail Trouble.unreadable(error.other("{e}")) }
-  stat?.size
-}
-
-// Another command holds the log for a few milliseconds, so this waits for a turn, for some 20 s.
-fn when_free<T>(attempt: fn() -> T fails error.Error) -> T fails Trouble {
-  backoff.retry(
-    attempt,
-    e => e.cause is :busy,
-    max_attempts: 500,
-    first_delay: 2ms,
-    max_delay: 50ms,
-  ) catch e {
-    fail match e.cause {
-      :missing => Trouble.no_logbook
-      :busy => Trouble.busy
-      else => Trouble.unreadable(e)
-    }
-  }
 }

@@ -1,3 +1,4 @@
+import error
 import sim
 import system { FakeDisk }
 import tasks
@@ -5,6 +6,7 @@ import rigging/lineset { Lockout }
 import rigging/measures { Limits, Name }
 import rigging/samples { FewSets, Namings, limits }
 import rigging/season { Entry, Event, Refusal }
+import ./reading { read }
 
 with Fs, Disk, FileInfo, FileControl = FakeDisk.new()
 

@@ -4,6 +4,8 @@ import rigging/changeover { Step }
 import rigging/ledger
 import rigging/season { Entry, Season }
 
+internal const log_name = "rail"
+
 // A command's entries are one record, however many. The log keeps a record whole or drops it.
 //
 // A checkpoint takes the place of all the records before it. So besides the linesets as they stand,
