@@ -99,7 +99,7 @@ fn run_plan(folder: Path, plan: Plan, is_trial: Bool) -> Text {
 
 fn try_plan(folder: Path, plan: Plan) -> Text {
   season = if can_start_logbook(plan.steps) {
-    reading.whole_season(folder)
+    reading.season_or_empty(folder)
   } else {
     reading.read(folder)
   }

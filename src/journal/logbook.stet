@@ -24,16 +24,16 @@ pub unique type Logbook {
 }
 
 // If the steps that it's wanted for would be refused, it starts no logbook.
-pub fn open_or_create(folder: Path, steps: [Step] = []) -> Logbook fails RefusedStep | Trouble {
-  claim before open_log(_) { reading.whole_season returned _ }
+pub fn open_or_create(folder: Path, steps: [Step]) -> Logbook fails RefusedStep | Trouble {
+  claim before open_log(_) { reading.season_or_empty returned _ }
 
-  season = reading.whole_season(folder)
+  season = reading.season_or_empty(folder)
   if season.entries.is_empty() { _ = changeover.outcome(season, steps, Clock.now()) }
   open_log(folder)
 }
 
 pub fn open(folder: Path) -> Logbook fails Trouble {
-  claim before open_log(_) { reading.whole_season returned _ }
+  claim before open_log(_) { reading.season_or_empty returned _ }
 
   _ = reading.read(folder)
   book = open_log(folder)
@@ -74,7 +74,7 @@ fn take_turn(folder: Path) -> io.Lock? fails Trouble {
   waiting.lock(folder, 0s) catch :busy {
     earlier = load_tally(folder)
     turn = waiting.lock(folder, waiting.longest_wait)
-    (season, tallied) = reading.checked_season(folder)
+    (season, tallied) = reading.season_without_warnings(folder)
     check_against(earlier, season) catch _ { fail Trouble.replaced }
     if tallied is none and earlier is not none { tally.warn_of_none() }
     turn

@@ -17,7 +17,7 @@ fn Logbook.record_one(edit self, entry: Entry) fails Refusal | Trouble {
 }
 
 test "a restart gives the season that was confirmed" {
-  var book = open_or_create("book")
+  var book = open_or_create("book", [])
   book.record_one(logged(:install(1, limits)))
   book.record_one(logged(:change(1, :hang("drop", 100, 4))))
   expect book.record_one(logged(:change(1, :hang("wall", 100, 7)))) fails Refusal.by_set(1, _)
@@ -30,7 +30,7 @@ test "a restart gives the season that was confirmed" {
 }
 
 test "several steps are one record, and none is kept if one is refused" {
-  var book = open_or_create("book")
+  var book = open_or_create("book", [])
   steps: List<Step> = [:log(:install(1, limits)), :log(:change(1, :hang("drop", 100, 4)))]
   expect book.record(steps + steps, Clock.now()) fails RefusedStep { index: 2, .. }
   expect read("book") fails Trouble.no_logbook
@@ -55,7 +55,7 @@ fn count_records() -> Int {
 test "a logbook gives the rules' refusals, and reads any spelling back as typed" (
   namings: Namings,
 ) {
-  var book = open_or_create("book")
+  var book = open_or_create("book", [])
   for set in [1, 2] { book.record_one(logged(:install(set, limits))) }
   for (naming, name) in namings {
     entry = logged(naming.event(name))
@@ -78,7 +78,7 @@ test "a folder with no logbook is left as it was" {
 }
 
 test "a record that breaks the rules is damage, and isn't skipped" {
-  var book = open_or_create("book")
+  var book = open_or_create("book", [])
   book.record_one(logged(:install(1, limits)))
   book.log.append(records.encode_entries([logged(:change(1, :reweight(-1)))]))
   expect read("book") fails Trouble.unreadable(error.Error { cause: :damaged, .. })
@@ -87,7 +87,7 @@ test "a record that breaks the rules is damage, and isn't skipped" {
 test "checkpoints keep the linesets and the whole history, across restarts" {
   var expected = Season.new()
   for round in 0..6 {
-    var book = open_or_create("book")
+    var book = open_or_create("book", [])
     expect book.season == expected
     book.record_one(logged(:install(round + 1, limits)))
     for _ in 0..100 {
@@ -105,7 +105,7 @@ test "checkpoints keep the linesets and the whole history, across restarts" {
 }
 
 test "a checkpoint that follows other records is damage" {
-  var book = open_or_create("book")
+  var book = open_or_create("book", [])
   book.record_one(logged(:install(1, limits)))
   book.log.append(records.encode_checkpoint(Season.new()))
   expect read("book") fails Trouble.unreadable(error.Error { cause: :damaged, .. })
@@ -169,7 +169,7 @@ type Outcome = confirmed | refused | denied | unknown
 
 // Records an entry as one command would, but with a checkpoint every few entries.
 fn record_and_exit(entry: Entry) -> Outcome {
-  var book = open_or_create("book") catch _ { return :denied }
+  var book = open_or_create("book", []) catch _ { return :denied }
   book.log.set_checkpoint_size(1)
   outcome: Outcome = {
     book.record_one(entry)
@@ -252,7 +252,7 @@ fn log_season(acts: Acts, checkpointed: Size) -> (Season, List<Map<Text, List<u8
   var confirmed = Season.new(), versions = List<Map<Text, List<u8>>>()
   first: Acts = [(1, :install)]
   for position, (set, act) in first + acts {
-    var book = open_or_create("book")
+    var book = open_or_create("book", [])
     if position < checkpointed { book.log.set_checkpoint_size(1) }
     book.record_one(logged(event_for(set, act))) catch Refusal(_) {}
     confirmed = book.season
@@ -302,7 +302,7 @@ test "whatever becomes of one file, the season is all there, or is refused and l
   found = read("book") catch trouble {
     expect trouble is not :no_logbook
     expect open("book") fails
-    expect open_or_create("book") fails
+    expect open_or_create("book", []) fails
     expect Fs.files == left
     return
   }
@@ -334,7 +334,7 @@ test "with any one file from another logbook, the confirmed entries are read, or
 
   found = read("book") catch _ {
     expect open("book") fails
-    expect open_or_create("book") fails
+    expect open_or_create("book", []) fails
     expect Fs.files == left
     return
   }

@@ -1,4 +1,6 @@
-// Reading a logbook's season, without writing or locking anything.
+// Reading a logbook's season, without writing or locking anything. Each function here returns the
+// whole season, checked against its tally. They differ in what they do if there's no logbook, and
+// in whether they warn.
 pub module
 
 import rigging/season { Season }
@@ -9,20 +11,20 @@ import ./tally { Tally }
 import ./trouble { Trouble }
 import ./waiting
 
-// Rebuilds the season without writing or locking anything.
+// Fails if there's no logbook.
 pub fn read(folder: Path) -> Season fails Trouble {
   claim never uses files except [files.read]
-  claim if succeeds { whole_season returned result }
+  claim if succeeds { season_or_empty returned result }
 
-  season = whole_season(folder)
+  season = season_or_empty(folder)
 
   // A crash during the very first entry can leave a log with nothing in it.
   if season.entries.is_empty() { fail Trouble.no_logbook }
   season
 }
 
-// Reads as `read` does, but the season has no entries if there's no log.
-pub fn whole_season(folder: Path) -> Season fails Trouble {
+// The season has no entries if there's no logbook. Warns if the tally is missing, or is behind.
+pub fn season_or_empty(folder: Path) -> Season fails Trouble {
   claim if succeeds {
     any tally.load returned tallied { has_all(result, tallied) }
   }
@@ -31,7 +33,7 @@ pub fn whole_season(folder: Path) -> Season fails Trouble {
     any tally.load returned tallied { result.entries.size == (tallied?.entries else 0) }
   }
 
-  (season, tallied) = checked_season(folder)
+  (season, tallied) = season_without_warnings(folder)
   found = season.entries.size
   match tallied?.entries {
     // A command was interrupted, or is still at work, so its entry may be only in memory.
@@ -45,8 +47,9 @@ pub fn whole_season(folder: Path) -> Season fails Trouble {
   season
 }
 
-// Returns the season with its tally, and warns of nothing.
-internal fn checked_season(folder: Path) -> (Season, Tally?) fails Trouble {
+// This is for a command that has read the logbook once already, and mustn't repeat its warnings.
+// The season has no entries if there's no logbook.
+internal fn season_without_warnings(folder: Path) -> (Season, Tally?) fails Trouble {
   // In the opposite order, an entry that's saved between the two would seem to have been lost.
   claim before wal.read(_, _, _) { tally.load returned _ }
 
