@@ -73,7 +73,7 @@ pub fn report_trouble(folder: Str, trouble: Trouble) -> u8 {
       report_damage(folder, "it ends at entry {found}, but entry {confirmed} was confirmed")
     :other_entries(last) =>
       report_damage(folder, "its entries up to entry {last} aren't the ones that were confirmed")
-    :replaced => {
+    :replaced_while_waiting => {
       cause = "was restored or damaged while this change waited"
       report(3, "the logbook in {folder} {cause}. Check that it has its latest entries")
     }

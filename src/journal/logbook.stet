@@ -20,6 +20,7 @@ pub unique type Logbook {
   pub readonly season: Season,
   folder: Path,
   log: wal.BlockingLog,
+  // Nothing reads this, but dropping it would unlock the folder, and let the next change begin.
   turn: io.Lock?,
 }
 
@@ -56,7 +57,7 @@ fn open_log(folder: Path) -> Logbook fails Trouble {
   }
 
   turn = take_turn(folder)
-  (season, log) = waiting.when_free(() => {
+  (season, log) = waiting.retry_while_busy(() => {
     var replayed = Season.new()
     var opened = wal.open_blocking(folder, log_name, saved => records.replay(edit replayed, saved))
     opened.set_checkpoint_size(checkpoint_bytes)
@@ -71,11 +72,11 @@ fn open_log(folder: Path) -> Logbook fails Trouble {
 // the folder's, and one that had to wait reads the logbook again. It's none if there's no folder
 // yet.
 fn take_turn(folder: Path) -> io.Lock? fails Trouble {
-  waiting.lock(folder, 0s) catch :busy {
+  waiting.lock_folder(folder, 0s) catch :busy {
     earlier = load_tally(folder)
-    turn = waiting.lock(folder, waiting.longest_wait)
+    turn = waiting.lock_folder(folder, waiting.longest_wait)
     (season, tallied) = reading.season_without_warnings(folder)
-    check_against(earlier, season) catch _ { fail Trouble.replaced }
+    check_against(earlier, season) catch _ { fail Trouble.replaced_while_waiting }
     if tallied is none and earlier is not none { tally.warn_of_none() }
     turn
   }

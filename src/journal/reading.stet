@@ -55,7 +55,7 @@ internal fn season_without_warnings(folder: Path) -> (Season, Tally?) fails Trou
 
   check_no_file_is_lost(folder)
   tallied = load_tally(folder)
-  season = waiting.when_free(() => {
+  season = waiting.retry_while_busy(() => {
     var replayed = Season.new()
     wal.read(folder, log_name, saved => records.replay(edit replayed, saved))
     replayed

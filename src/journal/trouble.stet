@@ -8,8 +8,9 @@ pub type Trouble =
   | missing_file(name: Text)
   | lost_entries(found: Size, confirmed: Size)
   | other_entries(confirmed: Size)
-  // It lacks entries that were confirmed when a change began to wait, as does its tally.
-  | replaced
+  // Entries that had been confirmed when a change began to wait are gone. The logbook looks sound
+  // by itself, since its tally was replaced or removed too, as happens when a backup is restored.
+  | replaced_while_waiting
   | busy
   | unreadable(error.Error)
   | not_saved(error.Error)
