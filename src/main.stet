@@ -35,7 +35,7 @@ fn main() -> u8 {
   claim if history.audit failed _ { result == 3 }
   claim result != 0
     or every cli.read<Arguments> returned asked { asked.command is not :audit }
-    or any reading.read returned on_record { ledger.adds_up(on_record) }
+    or any reading.existing_season returned on_record { ledger.adds_up(on_record) }
 
   given = cli.read<Arguments>("flyrail", reject_repeats: true) catch e { return cli.report(e) }
   if arguments.repeated_option(Env.args().map(word => word[..])) is some(option) {

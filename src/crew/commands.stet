@@ -58,18 +58,18 @@ pub fn run(folder: Path, command: Command<cli.File>) -> Text
   ]
 
   match command {
-    :status(none) => reports.rail(reading.read(folder))
-    :status(some(set)) => reports.one_set(reading.read(folder), set)
-    :out => reports.out_of_weight(reading.read(folder))
+    :status(none) => reports.rail(reading.existing_season(folder))
+    :status(some(set)) => reports.one_set(reading.existing_season(folder), set)
+    :out => reports.out_of_weight(reading.existing_season(folder))
     :changes(set, since) => reports.changes(
-      reading.read(folder),
+      reading.existing_season(folder),
       set,
       since.show,
     ) catch Discrepancy(_) {
       fail Trouble.unreadable(error.other("an entry breaks the rules. An audit says which"))
     }
-    :fit(weight) => reports.fit(reading.read(folder), weight)
-    :audit => reports.audit(reading.read(folder))
+    :fit(weight) => reports.fit(reading.existing_season(folder), weight)
+    :audit => reports.audit(reading.existing_season(folder))
     :plan(file, trial) => run_plan(folder, plans.read(file.path()), trial.is_trial)
     else => record_step(folder, command.step() else panic("every other command is a step"))
   }
@@ -101,7 +101,7 @@ fn try_plan(folder: Path, plan: Plan) -> Text {
   season = if can_start_logbook(plan.steps) {
     reading.season_or_empty(folder)
   } else {
-    reading.read(folder)
+    reading.existing_season(folder)
   }
 
   outcome = changeover.outcome(season, plan.steps, Clock.now())

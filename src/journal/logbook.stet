@@ -36,7 +36,7 @@ pub fn open_or_create(folder: Path, steps: [Step]) -> Logbook fails RefusedStep 
 pub fn open(folder: Path) -> Logbook fails Trouble {
   claim before open_log(_) { reading.season_or_empty returned _ }
 
-  _ = reading.read(folder)
+  _ = reading.existing_season(folder)
   book = open_log(folder)
 
   // The read may have seen a first entry that a failing disk has lost since.

@@ -6,7 +6,7 @@ import rigging/lineset { Lockout }
 import rigging/measures { Limits, Name }
 import rigging/samples { FewSets, Namings, limits }
 import rigging/season { Entry, Event, Refusal }
-import ./reading { read }
+import ./reading { existing_season }
 
 with Fs, Disk, FileInfo, FileControl = FakeDisk.new()
 
@@ -25,7 +25,7 @@ test "a restart gives the season that was confirmed" {
 
   wal.ended(book.log)
   Disk.restart(0)
-  expect read("book") == book.season
+  expect existing_season("book") == book.season
   expect open("book").season == book.season
 }
 
@@ -33,12 +33,12 @@ test "several steps are one record, and none is kept if one is refused" {
   var book = open_or_create("book", [])
   steps: List<Step> = [:log(:install(1, limits)), :log(:change(1, :hang("drop", 100, 4)))]
   expect book.record(steps + steps, Clock.now()) fails RefusedStep { index: 2, .. }
-  expect read("book") fails Trouble.no_logbook
+  expect existing_season("book") fails Trouble.no_logbook
   book.record(steps, Clock.now())
 
   wal.ended(book.log)
   Disk.restart(0)
-  expect book.season.entries.size == 2 and read("book") == book.season
+  expect book.season.entries.size == 2 and existing_season("book") == book.season
   expect count_records() == 1 and tally.load("book")?.entries == 2
 }
 
@@ -68,11 +68,11 @@ test "a logbook gives the rules' refusals, and reads any spelling back as typed"
     expect by_logbook == by_rules
   }
 
-  expect read("book") == book.season
+  expect existing_season("book") == book.season
 }
 
 test "a folder with no logbook is left as it was" {
-  expect read("book") fails Trouble.no_logbook
+  expect existing_season("book") fails Trouble.no_logbook
   expect open("book") fails Trouble.no_logbook
   expect not io.exists("book")
 }
@@ -81,7 +81,7 @@ test "a record that breaks the rules is damage, and isn't skipped" {
   var book = open_or_create("book", [])
   book.record_one(logged(:install(1, limits)))
   book.log.append(records.encode_entries([logged(:change(1, :reweight(-1)))]))
-  expect read("book") fails Trouble.unreadable(error.Error { cause: :damaged, .. })
+  expect existing_season("book") fails Trouble.unreadable(error.Error { cause: :damaged, .. })
 }
 
 test "checkpoints keep the linesets and the whole history, across restarts" {
@@ -100,7 +100,7 @@ test "checkpoints keep the linesets and the whole history, across restarts" {
     Disk.restart(0)
   }
 
-  expect expected.entries.size == 1206 and read("book") == expected
+  expect expected.entries.size == 1206 and existing_season("book") == expected
   expect count_records() < 800
 }
 
@@ -108,7 +108,7 @@ test "a checkpoint that follows other records is damage" {
   var book = open_or_create("book", [])
   book.record_one(logged(:install(1, limits)))
   book.log.append(records.encode_checkpoint(Season.new()))
-  expect read("book") fails Trouble.unreadable(error.Error { cause: :damaged, .. })
+  expect existing_season("book") fails Trouble.unreadable(error.Error { cause: :damaged, .. })
 }
 
 // There are few names, so that one step often meets what another did.
@@ -207,7 +207,7 @@ test "through any run of entries, checkpoints and faults, just what was confirme
     Disk.failing_changes = []
     if fault is not :no_fault { Disk.restart(Sim.below(10)) }
 
-    found = read("book")
+    found = existing_season("book")
     if fault is :no_fault {
       expect outcome == if with_entry == expected { :refused } else { :confirmed }
     }
@@ -233,13 +233,13 @@ test "whatever a question shows with no warning is still there after a restart" 
     outcome = record_and_exit(logged(event_for(set, act)))
     Disk.failing_changes = []
     lines_before = Log.line.calls.size
-    shown = read("book")
+    shown = existing_season("book")
     has_warned = Log.line.calls.size > lines_before
     if fails_after is none and outcome is :confirmed { expect not has_warned }
 
     if restarts {
       Disk.restart(Sim.below(10))
-      expect has_warned or read("book") == shown
+      expect has_warned or existing_season("book") == shown
     }
   }
 }
@@ -294,12 +294,12 @@ test "whatever becomes of one file, the season is all there, or is refused and l
   version: Size,
 ) {
   (confirmed, versions) = log_season(acts, checkpointed % 8)
-  expect read("book") == confirmed
+  expect existing_season("book") == confirmed
   damage = each(Damage.cut(back), :zeroed(back), :flipped(back), :removed, :older(version))
   damage_file(each(Fs.files.keys().sorted()), damage, versions)
   left = copy Fs.files
 
-  found = read("book") catch trouble {
+  found = existing_season("book") catch trouble {
     expect trouble is not :no_logbook
     expect open("book") fails
     expect open_or_create("book", []) fails
@@ -332,7 +332,7 @@ test "with any one file from another logbook, the confirmed entries are read, or
   Fs.write_file(path, other_files[path])
   left = copy Fs.files
 
-  found = read("book") catch _ {
+  found = existing_season("book") catch _ {
     expect open("book") fails
     expect open_or_create("book", []) fails
     expect Fs.files == left
@@ -358,6 +358,6 @@ test "a copy that was cut short never passes for the whole season without a word
   }
 
   lines_before = Log.line.calls.size
-  found = read("book") catch _ { return }
+  found = existing_season("book") catch _ { return }
   expect found == confirmed or Log.line.calls.size > lines_before
 }

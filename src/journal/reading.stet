@@ -12,7 +12,7 @@ import ./trouble { Trouble }
 import ./waiting
 
 // Fails if there's no logbook.
-pub fn read(folder: Path) -> Season fails Trouble {
+pub fn existing_season(folder: Path) -> Season fails Trouble {
   claim never uses files except [files.read]
   claim if succeeds { season_or_empty returned result }
 

@@ -21,8 +21,8 @@ internal fn lock_folder(folder: Path, wait: Duration) -> io.Lock? fails Trouble 
 }
 
 // The folder's lock doesn't rule out a busy log. A reader takes no lock, and has to start again if
-// a checkpoint changes what it's reading. A change may find the log held by one that has no lock on
-// the folder, as a first `install` or an earlier version hasn't.
+// a checkpoint changes what it's reading. And a first `install`, or an earlier version, may hold
+// the log without having locked the folder.
 internal fn retry_while_busy<T>(attempt: fn() -> T fails error.Error) -> T fails Trouble {
   backoff.retry(
     attempt,
