@@ -4,7 +4,7 @@ pub module
 import cli
 import unicode
 import rigging/changeover { Move, Step }
-import rigging/lineset { Lockout, Side }
+import rigging/lineset { Change, Lockout, Side }
 import rigging/measures { BrickCount, Limits, Name, PositiveWeight, SetNumber, Weight }
 
 // Keeps a fly rail's logbook in a folder. Weights are in pounds, to a tenth.
@@ -103,24 +103,40 @@ pub fn repeated_option(words: [Str]) -> Text? {
   none
 }
 
-// It's none if the command isn't a step, as a question isn't.
-internal fn Command.step(self) -> Step? {
-  match self {
-    :install(set, hardware) => :log(:install(set, hardware.limits()))
-    :rerate(set, hardware) => :log(:change(set, :rerate(hardware.limits())))
-    :hang(set, piece, weight, bricks) => :log(:change(set, :hang(piece, weight, bricks.added())))
-    :strike(set, piece, bricks) => :log(:change(set, :strike(piece, bricks.added())))
-    :weigh(set, piece, weight, bricks) => :log(:change(set, :weigh(piece, weight, bricks.added())))
-    :bricks(set, bricks) => :log(:change(set, :reweight(bricks.added())))
+// What a command asks for. Only a step can be a line of a plan.
+internal type Request<F> = step(Step) | plan(file: F, is_trial: Bool) | question(Question)
+
+internal type Question =
+  | status(set: SetNumber?)
+  | out
+  | changes(set: SetNumber, show: Name?)
+  | fit(weight: PositiveWeight)
+  | audit
+
+internal fn Command.request(take self) -> Request<F> {
+  match take self {
+    :install(set, hardware) => :step(:log(:install(set, hardware.limits())))
+    :rerate(set, hardware) => :step(change(set, :rerate(hardware.limits())))
+    :hang(set, piece, weight, bricks) => :step(change(set, :hang(piece, weight, bricks.added())))
+    :strike(set, piece, bricks) => :step(change(set, :strike(piece, bricks.added())))
+    :weigh(set, piece, weight, bricks) => :step(change(set, :weigh(piece, weight, bricks.added())))
+    :bricks(set, bricks) => :step(change(set, :reweight(bricks.added())))
     :lockout(set, show, Allowance { heavy, up_to }) =>
-      :log(:change(set, :lock_out(Lockout { show, heavy, up_to })))
-    :release(set) => :log(:change(set, :release))
-    :opening(show) => :log(:opening(show))
+      :step(change(set, :lock_out(Lockout { show, heavy, up_to })))
+    :release(set) => :step(change(set, :release))
+    :opening(show) => :step(:log(:opening(show)))
     :move(Transfer { from, piece, to, pull, add }) =>
-      :move(Move { from, piece, to, pulled: pull else 0, added: add else 0 })
-    :plan(_, _) | :status(_) | :out | :changes(_, _) | :fit(_) | :audit => none
+      :step(:move(Move { from, piece, to, pulled: pull else 0, added: add else 0 }))
+    :plan(file, trial) => :plan(file, trial.is_trial)
+    :status(set) => :question(:status(set))
+    :out => :question(:out)
+    :changes(set, since) => :question(:changes(set, since.show))
+    :fit(weight) => :question(:fit(weight))
+    :audit => :question(:audit)
   }
 }
+
+fn change(set: SetNumber, take made: Change) -> Step { :log(:change(set, made)) }
 
 fn Hardware.limits(self) -> Limits {
   Limits { rating: @rating, capacity: @capacity, brick: @brick, tolerance: @tolerance }

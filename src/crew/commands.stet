@@ -9,7 +9,7 @@ import journal/trouble { Trouble }
 import rigging/changeover { Move, RefusedStep, Step }
 import rigging/history { Discrepancy }
 import rigging/season { Refusal, Season }
-import ./arguments { Bricks, Command, Transfer }
+import ./arguments { Bricks, Command, Question, Transfer }
 import ./plans { BadPlan, Plan }
 import ./reports
 
@@ -57,27 +57,30 @@ pub fn run(folder: Path, command: Command<cli.File>) -> Text
     logbook.Logbook.record,
   ]
 
-  match command {
-    :status(none) => reports.rail(reading.existing_season(folder))
-    :status(some(set)) => reports.one_set(reading.existing_season(folder), set)
-    :out => reports.out_of_weight(reading.existing_season(folder))
-    :changes(set, since) => reports.changes(
-      reading.existing_season(folder),
-      set,
-      since.show,
-    ) catch Discrepancy(_) {
-      fail Trouble.unreadable(error.other("an entry breaks the rules. An audit says which"))
-    }
-    :fit(weight) => reports.fit(reading.existing_season(folder), weight)
-    :audit => reports.audit(reading.existing_season(folder))
-    :plan(file, trial) => run_plan(folder, plans.read(file.path()), trial.is_trial)
-    else => record_step(folder, command.step() else panic("every other command is a step"))
+  match command.request() {
+    :step(step) => record_step(folder, step)
+    :plan(file, is_trial) => run_plan(folder, plans.read(file.path()), is_trial)
+    :question(question) => answer(reading.existing_season(folder), question)
   }
 }
 
+// This is apart from Command.request, so that the claims would catch a slip there.
 spec fn is_question(command: Command<cli.File>) -> Bool {
   command is :audit | :status(_) | :out | :changes(_, _) | :fit(_)
     or (command is :plan(_, trial) and trial.is_trial)
+}
+
+fn answer(season: Season, question: Question) -> Text {
+  match question {
+    :status(none) => reports.rail(season)
+    :status(some(set)) => reports.one_set(season, set)
+    :out => reports.out_of_weight(season)
+    :changes(set, show) => reports.changes(season, set, show) catch Discrepancy(_) {
+      fail Trouble.unreadable(error.other("an entry breaks the rules. An audit says which"))
+    }
+    :fit(weight) => reports.fit(season, weight)
+    :audit => reports.audit(season)
+  }
 }
 
 fn record_step(folder: Path, step: Step) -> Text {

@@ -61,7 +61,7 @@ fn parse_step(line: Str) -> Step fails Mistake {
     fail if e.reason is :help { Mistake.not_a_step } else { Mistake.wrong_words(e) }
   }
 
-  step = given.command.step() else fail Mistake.not_a_step
+  :step(step) = given.command.request() else fail Mistake.not_a_step
   if arguments.repeated_option(words) is some(option) { fail Mistake.given_twice(option) }
   step
 }
