@@ -8,7 +8,7 @@ import crew/failures
 import crew/plans { BadPlan }
 import journal/reading
 import journal/trouble { Trouble }
-import rigging/history { Discrepancy }
+import rigging/history { BrokenHistory, Discrepancy }
 import rigging/ledger
 import rigging/season { Refusal }
 import server/wal
@@ -48,6 +48,7 @@ fn main() -> u8 {
       RefusedLine(refused) => failures.report_refused_line(refused.line, refused.refusal)
       BadPlan(bad) => failures.report_bad_plan(bad)
       Trouble(trouble) => failures.report_trouble(given.logbook.text(), trouble)
+      BrokenHistory(_) => failures.report_broken_history(given.logbook.text())
       Discrepancy(found) => failures.report_discrepancy(found)
     }
   }

@@ -2,12 +2,11 @@
 pub module
 
 import cli
-import error
 import journal/logbook
 import journal/reading
 import journal/trouble { Trouble }
 import rigging/changeover { Move, RefusedStep, Step }
-import rigging/history { Discrepancy }
+import rigging/history { BrokenHistory, Discrepancy }
 import rigging/season { Refusal, Season }
 import ./arguments { Bricks, Command, Question, Transfer }
 import ./plans { BadPlan, Plan }
@@ -18,7 +17,7 @@ pub data RefusedLine { line: Int, refusal: Refusal }
 
 // Returns what to print. The logbook is closed by then, so a slow reader holds nobody up.
 pub fn run(folder: Path, command: Command<cli.File>) -> Text
-    fails Refusal | RefusedLine | BadPlan | Trouble | Discrepancy {
+    fails Refusal | RefusedLine | BadPlan | Trouble | BrokenHistory | Discrepancy {
   // A question never opens the logbook for writing.
   claim if is_question(command) {
     logbook.open never called and logbook.open_or_create never called
@@ -75,9 +74,7 @@ fn answer(season: Season, question: Question) -> Text {
     :status(none) => reports.rail(season)
     :status(some(set)) => reports.one_set(season, set)
     :out => reports.out_of_weight(season)
-    :changes(set, show) => reports.changes(season, set, show) catch Discrepancy(_) {
-      fail Trouble.unreadable(error.other("an entry breaks the rules. An audit says which"))
-    }
+    :changes(set, show) => reports.changes(season, set, show)
     :fit(weight) => reports.fit(season, weight)
     :audit => reports.audit(season)
   }

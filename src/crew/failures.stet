@@ -78,11 +78,19 @@ pub fn report_trouble(folder: Str, trouble: Trouble) -> u8 {
       report(3, "the logbook in {folder} {cause}. Check that it has its latest entries")
     }
     :busy => report(3, "the logbook in {folder} is busy with another command. Try again")
-    :unreadable(e) => report(3, "can't open the logbook in {folder}: {e}")
+    :unreadable(e) => report_unreadable(folder, "{e}")
     :not_saved(e) => report(3, "nothing was recorded: {e}")
     :maybe_saved(e) =>
       report(4, "the entry may have been recorded, so look before you repeat it: {e}")
   }
+}
+
+pub fn report_broken_history(folder: Str) -> u8 {
+  report_unreadable(folder, "an entry breaks the rules. An audit says which")
+}
+
+fn report_unreadable(folder: Str, cause: Str) -> u8 {
+  report(3, "can't open the logbook in {folder}: {cause}")
 }
 
 fn report_damage(folder: Str, damage: Str) -> u8 {

@@ -14,9 +14,12 @@ pub data SinceOpening {
   positions: List<Size>,
 }
 
+// An entry before the opening breaks the rules, so there's no telling how the set stood that night.
+pub data BrokenHistory {}
+
 // What has happened to a set since the named show opened, or since the latest opening.
 pub fn since_opening(season: Season, number: SetNumber, show: Name?) -> SinceOpening
-    fails Refusal | Discrepancy {
+    fails Refusal | BrokenHistory {
   spec has_answer = season.sets.has(number)
     and any entry in season.entries { is_opening(entry.event, show) }
   claim (fails Refusal(_)) == not has_answer
@@ -39,7 +42,7 @@ pub fn since_opening(season: Season, number: SetNumber, show: Name?) -> SinceOpe
   _ = season.set(number)
   (opened, opened_show) = find_opening(season.entries, show) else fail Refusal.no_opening(show)
   proof ledger.start_is_lawful(season.entries, opened)
-  then = replayed(season.entries[..opened], _ => {})
+  then = replayed(season.entries[..opened], _ => {}) catch _ { fail BrokenHistory {} }
   SinceOpening {
     show: opened_show,
     opened,
