@@ -14,8 +14,8 @@ pub data Arguments { logbook: cli.File, command: Command<cli.File> }
 pub data StepWords { command: Command<Text> }
 
 pub type Command<F> =
-  | install(set: SetNumber, Hardware)  // add an empty lineset
-  | rerate(set: SetNumber, Hardware)  // correct a set's limits
+  | install(set: SetNumber, Limits)  // add an empty lineset
+  | rerate(set: SetNumber, Limits)  // correct a set's limits
   | hang(set: SetNumber, piece: NewName, weight: PositiveWeight, Bricks)  // hang a piece and bricks
   | strike(set: SetNumber, piece: Name, Bricks)  // strike a piece and bricks
   | weigh(set: SetNumber, piece: Name, weight: PositiveWeight, Bricks)  // correct a piece's weight
@@ -34,13 +34,6 @@ pub type Command<F> =
 // Name only rules out ASCII spaces. It can't be narrowed, since a logbook may already have a name
 // that ends in another kind, which still has to be read, struck and asked about.
 pub type NewName = Name where it == unicode.trim(it), "can't have a space at either end"
-
-pub data Hardware {
-  rating: Weight,         // the most that the batten may carry
-  capacity: BrickCount,   // the most bricks that the arbor holds
-  brick: PositiveWeight,  // the weight of one brick
-  tolerance: Weight,      // how far the pipe and the arbor may differ
-} where brick.units.checked_mul(capacity) is not none, "a full arbor would be too heavy to count"
 
 pub data Bricks {
   add: BrickCount?,   // bricks that go on the arbor
@@ -72,13 +65,6 @@ pub data Since {
 
 pub Arguments is cli.Cli { logbook as "LOGBOOK", command as "COMMAND" }
 pub StepWords is cli.Cli { command as "COMMAND" }
-
-Hardware is cli.Cli {
-  rating as "--rating LB",
-  capacity as "--capacity BRICKS",
-  brick as "--brick LB",
-  tolerance as "--tolerance LB"
-}
 
 Bricks is cli.Cli { add as "--add BRICKS", pull as "--pull BRICKS" }
 
@@ -115,8 +101,8 @@ internal type Question =
 
 internal fn Command.request(take self) -> Request<F> {
   match take self {
-    :install(set, hardware) => :step(:log(:install(set, hardware.limits())))
-    :rerate(set, hardware) => :step(change(set, :rerate(hardware.limits())))
+    :install(set, limits) => :step(:log(:install(set, limits)))
+    :rerate(set, limits) => :step(change(set, :rerate(limits)))
     :hang(set, piece, weight, bricks) => :step(change(set, :hang(piece, weight, bricks.added())))
     :strike(set, piece, bricks) => :step(change(set, :strike(piece, bricks.added())))
     :weigh(set, piece, weight, bricks) => :step(change(set, :weigh(piece, weight, bricks.added())))
@@ -137,10 +123,6 @@ internal fn Command.request(take self) -> Request<F> {
 }
 
 fn change(set: SetNumber, take made: Change) -> Step { :log(:change(set, made)) }
-
-fn Hardware.limits(self) -> Limits {
-  Limits { rating: @rating, capacity: @capacity, brick: @brick, tolerance: @tolerance }
-}
 
 // It's negative if bricks are pulled.
 fn Bricks.added(self) -> Int { (@add else 0) - (@pull else 0) }

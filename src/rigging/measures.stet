@@ -1,6 +1,7 @@
 // The numbers and names that the logbook is written in. Each is checked once, where it comes in.
 pub module
 
+import cli
 import unicode
 
 pub type Pounds = Decimal(1)
@@ -27,6 +28,15 @@ pub data Limits {
   brick: PositiveWeight,  // the weight of one brick
   tolerance: Weight,      // how far the pipe and the arbor may differ
 } where brick.units.checked_mul(capacity) is not none, "a full arbor would be too heavy to count"
+
+// `install` and `rerate` take the limits as options, with the comments above as their help. The
+// other options are in crew/arguments.stet, but a type's format has to be in its own module.
+pub Limits is cli.Cli {
+  rating as "--rating LB",
+  capacity as "--capacity BRICKS",
+  brick as "--brick LB",
+  tolerance as "--tolerance LB"
+}
 
 expect Name.of("Act 2 drop") is not none
 expect Name.of("") is none
