@@ -1,7 +1,6 @@
 // flyrail LOGBOOK COMMAND
 import cli
 import io
-import system
 import crew/arguments { Arguments }
 import crew/commands { RefusedLine }
 import crew/failures
@@ -37,11 +36,7 @@ fn main() -> u8 {
     or every cli.read<Arguments> returned asked { asked.command is not :audit }
     or any reading.existing_season returned on_record { ledger.adds_up(on_record) }
 
-  given = cli.read<Arguments>("flyrail", reject_repeats: true) catch e { return cli.report(e) }
-  if arguments.repeated_option(Env.args().map(word => word[..])) is some(option) {
-    return cli.report(cli.invalid("flyrail", "{system.unquoted_line(option)} was given twice"))
-  }
-
+  given = arguments.read() catch wrong { return failures.report_wrong_arguments(wrong) }
   answer = commands.run(given.logbook.path(), given.command) catch e {
     return match e {
       Refusal(refusal) => failures.report_refusal(refusal)

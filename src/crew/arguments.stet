@@ -76,9 +76,23 @@ Trial is cli.Cli { is_trial as "--try" }
 Since is cli.Cli { show as "--show SHOW" }
 Allowance is cli.Cli { heavy as "--heavy", up_to as "--up-to LB" }
 
+pub type WrongArguments = given_twice(option: Text) | wrong_words(cli.Error)
+
+pub fn read() -> Arguments fails WrongArguments {
+  // `repeated_option` would find any repeat, but only if nothing else is wrong. `reject_repeats`
+  // stops at one, so that it's reported ahead of any mistake that follows it.
+  given = cli.read<Arguments>("flyrail", reject_repeats: true) catch e {
+    if e.reason is :repeated { fail WrongArguments.given_twice("{e.name}") }
+    fail WrongArguments.wrong_words(e)
+  }
+
+  option = repeated_option(Env.args().map(word => word[..])) else return given
+  fail WrongArguments.given_twice(option)
+}
+
 // cli.read lets a flag be repeated, and cli.parse any option. In words that they've accepted, each
 // one that starts with two dashes is an option, until `--`. No command has an option with one dash.
-pub fn repeated_option(words: [Str]) -> Text? {
+internal fn repeated_option(words: [Str]) -> Text? {
   var seen = Set<Text>()
   for word in words {
     if word == "--" { break }

@@ -1,14 +1,25 @@
-// The message and the exit code for each way that a command can fail. A wrong command line is 2.
+// The message and the exit code for each way that a command can fail.
 pub module
 
+import cli
 import io
 import system
 import journal/trouble { Trouble }
 import rigging/history { Discrepancy }
 import rigging/lineset
 import rigging/season { Refusal }
+import ./arguments { WrongArguments }
 import ./plans { BadPlan, Mistake }
 import ./words
+
+pub fn report_wrong_arguments(wrong: WrongArguments) -> u8 {
+  match wrong {
+    :given_twice(option) => report(2, "{given_twice(option)} (see --help)")
+    :wrong_words(e) => cli.report(e)  // This exits with 2 as well.
+  }
+}
+
+fn given_twice(option: Str) -> Text { "{option} was given twice" }
 
 pub fn report_refusal(refusal: Refusal) -> u8 { report(1, "refused: {reason(refusal)}") }
 
@@ -60,7 +71,7 @@ fn mistake_in_step(mistake: Mistake) -> Text {
     :text_after_quote => "a closing quote has to end its word"
     :wrong_quote => "a word can't begin with a single or curly quote. Use straight double quotes"
     :not_a_step => "a step has to be a change to the rail, or an opening"
-    :given_twice(option) => "{option} was given twice"
+    :given_twice(option) => given_twice(option)
     :wrong_words(e) => "{e}"
   }
 }
