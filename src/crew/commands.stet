@@ -37,7 +37,7 @@ pub fn run(folder: Path, command: Command<cli.File>) -> Text
         steps == [:log(:change(set, :weigh(piece, weight, (add else 0) - (pull else 0))))]
       :move(Transfer { from, piece, to, pull, add }) =>
         steps == [:move(Move { from, piece, to, pulled: pull else 0, added: add else 0 })]
-      :plan(_, _) => any plans.read returned plan { steps == plan.steps }
+      :plan(_, _) => any plans.read returned plan { steps == plan.lines.map(line => line.step) }
       else => true
     }
   }
@@ -45,7 +45,7 @@ pub fn run(folder: Path, command: Command<cli.File>) -> Text
   // A trial works out the same steps, by the function that recording them uses.
   claim if succeeds and command is :plan(_, _) {
     any plans.read returned plan {
-      any changeover.outcome(_, steps, _) returned _ { steps == plan.steps }
+      any changeover.outcome(_, steps, _) returned _ { steps == plan.lines.map(line => line.step) }
     }
   }
 
@@ -91,20 +91,21 @@ fn record_step(folder: Path, step: Step) -> Text {
 
 fn run_plan(folder: Path, plan: Plan, is_trial: Bool) -> Text {
   {
-    if is_trial { try_plan(folder, plan) } else { record(folder, plan.steps, reports.changeover) }
+    if is_trial { try_plan(folder, plan) } else { record(folder, plan.steps(), reports.changeover) }
   } catch RefusedStep(refused) {
-    fail RefusedLine { line: plan.lines[refused.index], refusal: refused.refusal }
+    fail RefusedLine { line: plan.lines[refused.index].number, refusal: refused.refusal }
   }
 }
 
 fn try_plan(folder: Path, plan: Plan) -> Text {
-  season = if can_start_logbook(plan.steps) {
+  steps = plan.steps()
+  season = if can_start_logbook(steps) {
     reading.season_or_empty(folder)
   } else {
     reading.existing_season(folder)
   }
 
-  outcome = changeover.outcome(season, plan.steps, Clock.now())
+  outcome = changeover.outcome(season, steps, Clock.now())
   reports.trial(outcome, season.entries.size, plan.entry_lines())
 }
 

@@ -7,14 +7,18 @@ import scan
 import rigging/changeover { Step }
 import ./arguments { StepWords }
 
-// `lines` has the line of each step, counted from 1.
-pub data Plan { steps: List<Step>, lines: List<Int> }
+pub data Plan { lines: List<StepLine> }
+
+// A line that has a step. Lines are numbered from 1, and those that are skipped count too.
+pub data StepLine { number: Int, step: Step }
+
+internal fn Plan.steps(self) -> List<Step> { @lines.map(line => line.step) }
 
 // The line behind each entry that the plan makes.
 internal fn Plan.entry_lines(self) -> List<Int> {
-  var lines = List<Int>()
-  for index, step in @steps { lines.grow_by(step.entry_count(), @lines[index]) }
-  lines
+  var numbers = List<Int>()
+  for line in @lines { numbers.grow_by(line.step.entry_count(), line.number) }
+  numbers
 }
 
 pub type BadPlan = unreadable(io.Error) | no_steps | bad_line(line: Int, Mistake)
@@ -35,16 +39,17 @@ internal fn read(file: Path) -> Plan fails BadPlan {
 }
 
 fn parse(text: Str) -> Plan fails BadPlan {
-  var plan = Plan { steps: [], lines: [] }
+  var lines = List<StepLine>()
   for index, line in text.lines() {
-    if line.chars.any(is_line_break) { fail BadPlan.bad_line(index + 1, :odd_line_break) }
+    number = index + 1
+    if line.chars.any(is_line_break) { fail BadPlan.bad_line(number, :odd_line_break) }
     if is_skipped(line) { continue }
-    plan.steps.push(parse_step(line) catch mistake { fail BadPlan.bad_line(index + 1, mistake) })
-    plan.lines.push(index + 1)
+    step = parse_step(line) catch mistake { fail BadPlan.bad_line(number, mistake) }
+    lines.push(StepLine { number, step })
   }
 
-  if plan.steps.is_empty() { fail BadPlan.no_steps }
-  plan
+  if lines.is_empty() { fail BadPlan.no_steps }
+  Plan { lines }
 }
 
 // Besides LF, an editor may start a new line at any of these, and so show a step inside a comment.

@@ -47,8 +47,8 @@ test "a word keeps another kind of quote only after its start, or inside double 
 
 test "blank lines and comments are skipped, but counted" {
   plan = parse("\u{feff}# \"Lear\r\n\r\nrelease 1\r\n \t\n\t #release 2\n\trelease 3")
-  expect plan.steps == [:log(:change(1, :release)), :log(:change(3, :release))]
-  expect plan.lines == [3, 6]
+  expect plan.steps() == [:log(:change(1, :release)), :log(:change(3, :release))]
+  expect plan.lines.map(line => line.number) == [3, 6]
   expect parse(each("", "\u{feff}", "\n \n# release 1\n")) fails :no_steps
 }
 
@@ -114,6 +114,6 @@ test "a plan has each step that an editor shows, or is refused at its first odd 
   if lines.find_where(((_, ending)) => not ending.is_allowed) is some(index) {
     expect parse(text) fails :bad_line(index + 2, _)
   } else {
-    expect parse(text).steps.size == 1 + lines.count(((line, _)) => line is :step)
+    expect parse(text).steps().size == 1 + lines.count(((line, _)) => line is :step)
   }
 }
