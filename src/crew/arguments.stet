@@ -120,7 +120,7 @@ internal fn Command.request(take self) -> Request<F> {
     :hang(set, piece, weight, bricks) => :step(change(set, :hang(piece, weight, bricks.added())))
     :strike(set, piece, bricks) => :step(change(set, :strike(piece, bricks.added())))
     :weigh(set, piece, weight, bricks) => :step(change(set, :weigh(piece, weight, bricks.added())))
-    :bricks(set, bricks) => :step(change(set, :reweight(bricks.added())))
+    :bricks(set, bricks) => :step(change(set, :shift_bricks(bricks.added())))
     :lockout(set, show, Allowance { heavy, up_to }) =>
       :step(change(set, :lock_out(Lockout { show, heavy, up_to })))
     :release(set) => :step(change(set, :release))

@@ -61,7 +61,7 @@ fn change(made: Change) -> Text {
   match made {
     :hang(piece, weight, added) => "hung {piece} ({pounds(weight)}){paired(added)}"
     :strike(piece, added) => "struck {piece}{paired(added)}"
-    :reweight(added) => reweighted(added)
+    :shift_bricks(added) => shifted_bricks(added)
     :rerate(hardware) => "now {limits(hardware)}"
     :lock_out(standing) => "locked out for {lockout(standing)}"
     :release => "lockout released"
@@ -70,9 +70,9 @@ fn change(made: Change) -> Text {
 }
 
 fn paired(added: Int) -> Text {
-  if added == 0 { "" } else { ", {reweighted(added)}" }
+  if added == 0 { "" } else { ", {shifted_bricks(added)}" }
 }
 
-fn reweighted(added: Int) -> Text {
+fn shifted_bricks(added: Int) -> Text {
   if added < 0 { "pulled {bricks(-added)}" } else { "added {bricks(added)}" }
 }

@@ -16,7 +16,7 @@ internal fn load_tally(folder: Path) -> Tally? fails Trouble {
 internal fn check_against(tallied: Tally?, season: Season) fails Trouble {
   claim succeeds == has_all(season, tallied)
 
-  Tally { entries: confirmed, digest } = tallied else return
+  Tally { entry_count: confirmed, digest } = tallied else return
   found = season.entries.size
   if found < confirmed { fail Trouble.lost_entries(found, confirmed) }
   if digest is some(expected) and tally.digest(season.entries[..confirmed]) != expected {
@@ -26,9 +26,9 @@ internal fn check_against(tallied: Tally?, season: Season) fails Trouble {
 
 // The season begins with the entries that were tallied, as far as the tally can tell.
 internal spec fn has_all(season: Season, tallied: Tally?) -> Bool {
-  Tally { entries, digest } = tallied else return true
-  entries <= season.entries.size
-    and (digest is none or digest == tally.digest(season.entries[..entries]))
+  Tally { entry_count, digest } = tallied else return true
+  entry_count <= season.entries.size
+    and (digest is none or digest == tally.digest(season.entries[..entry_count]))
 }
 
 // The log makes both of its files before it writes to either, and never removes one. Left to

@@ -39,7 +39,7 @@ test "several steps are one record, and none is kept if one is refused" {
   wal.ended(book.log)
   Disk.restart(0)
   expect book.season.entries.size == 2 and existing_season("book") == book.season
-  expect count_records() == 1 and tally.load("book")?.entries == 2
+  expect count_records() == 1 and tally.load("book")?.entry_count == 2
 }
 
 fn count_records() -> Int {
@@ -80,7 +80,7 @@ test "a folder with no logbook is left as it was" {
 test "a record that breaks the rules is damage, and isn't skipped" {
   var book = open_or_create("book", [])
   book.record_one(logged(:install(1, limits)))
-  book.log.append(records.encode_entries([logged(:change(1, :reweight(-1)))]))
+  book.log.append(records.encode_entries([logged(:change(1, :shift_bricks(-1)))]))
   expect existing_season("book") fails Trouble.unreadable(error.Error { cause: :damaged, .. })
 }
 
@@ -138,7 +138,7 @@ fn event_for(set: FewSets, act: Act) -> Event {
     :hang(piece) => :change(set, :hang(piece.text, 100, 4))
     :strike(piece) => :change(set, :strike(piece.text, -4))
     :weigh(piece) => :change(set, :weigh(piece.text, 125, 1))
-    :add_brick => :change(set, :reweight(1))
+    :add_brick => :change(set, :shift_bricks(1))
     :rerate => :change(set, :rerate(Limits { ..limits, capacity: 8 }))
     :lock_out => :change(set, :lock_out(Lockout { show: "Hamlet", heavy: :pipe, up_to: 50 }))
     :release => :change(set, :release)

@@ -30,12 +30,12 @@ pub fn season_or_empty(folder: Path) -> Season fails Trouble {
   }
 
   claim if succeeds and Log.line never called {
-    any tally.load returned tallied { result.entries.size == (tallied?.entries else 0) }
+    any tally.load returned tallied { result.entries.size == (tallied?.entry_count else 0) }
   }
 
   (season, tallied) = season_without_warnings(folder)
   found = season.entries.size
-  match tallied?.entries {
+  match tallied?.entry_count {
     // A command was interrupted, or is still at work, so its entry may be only in memory.
     some(confirmed) => if found > confirmed { tally.warn_of_later_entries(confirmed) }
 

@@ -14,9 +14,12 @@ import rigging/season { Entry }
 const file_name = "rail.tally"
 
 // A tally from an earlier version has no digest.
-internal data Tally { entries: Size, digest: Text? }
+internal data Tally { entry_count: Size, digest: Text? }
 
-Tally is Json { is_saved = true }
+Tally is Json {
+  is_saved = true
+  entry_count as "entries"
+}
 
 // This is of the entries and not of the log's files, so a checkpoint doesn't change it. It must
 // never change for entries that have been logged, or their logbook would be called damaged.
@@ -44,7 +47,7 @@ internal fn load(folder: Path) -> Tally? fails error.Error {
 // The entries are on disk by now, and stay recorded whatever happens here. So a failure is only
 // logged, and the next entry's tally makes up for it.
 internal fn save(folder: Path, entries: [Entry]) {
-  tally = Tally { entries: entries.size, digest: digest(entries) }
+  tally = Tally { entry_count: entries.size, digest: digest(entries) }
   io.save_private("{folder}/{file_name}", json.encode(tally)) catch e {
     Log.line("flyrail: the entry is recorded, but the logbook's tally may not be: {e}")
   }

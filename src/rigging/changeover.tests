@@ -22,7 +22,7 @@ test "a canceled change leaves nothing behind" {
 }
 
 test "each step is judged on the rail as the steps before it leave it" {
-  pull = Step.log(:change(1, :reweight(-3)))
+  pull = Step.log(:change(1, :shift_bricks(-3)))
   expect outcome(with_one_set(), [hang_drop, pull], at).set(1).bricks == 1
   expect outcome(with_one_set(), [pull, hang_drop], at) fails RefusedStep {
     index: 0,

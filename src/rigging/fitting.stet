@@ -83,6 +83,6 @@ pub fn rebalancing_is_safe(set: Lineset) -> Bool {
   claim result
 
   added = bricks_to_balance(set, set.load) else return true
-  reweighted = set.after(:reweight(added)) catch _ { return false }
-  balance.balance(reweighted) is :in_weight
+  rebalanced = set.after(:shift_bricks(added)) catch _ { return false }
+  balance.balance(rebalanced) is :in_weight
 }

@@ -9,7 +9,7 @@ test "the advice is the nearest count of bricks, and the smaller in a tie" {
   expect bricks_for(empty, 112.4) == 4
   expect bricks_for(empty, 112.5) == 4
   expect bricks_for(empty, 112.6) == 5
-  expect bricks_for(empty.after(:reweight(6)), 100) == -2
+  expect bricks_for(empty.after(:shift_bricks(6)), 100) == -2
 }
 
 test "the rating, the arbor, the tolerance and a lockout can each rule a set out" {

@@ -5,16 +5,16 @@ import ./samples { limits }
 
 // A season whose one set has two bricks, and whose history is an install and then this event.
 fn with_two_bricks(event: Event) -> Season {
-  forged([(1, Lineset.new(limits).after(:reweight(2)))], [:install(1, limits), event])
+  forged([(1, Lineset.new(limits).after(:shift_bricks(2)))], [:install(1, limits), event])
 }
 
 test "an audit passes only if the entries lead to the rail on record" {
-  audit(with_two_bricks(:change(1, :reweight(2))), _ => {})
-  expect audit(with_two_bricks(:change(1, :reweight(3))), _ => {}) fails Discrepancy {
+  audit(with_two_bricks(:change(1, :shift_bricks(2))), _ => {})
+  expect audit(with_two_bricks(:change(1, :shift_bricks(3))), _ => {}) fails Discrepancy {
     position: none,
   }
 
-  expect audit(with_two_bricks(:change(1, :reweight(-1))), _ => {}) fails Discrepancy {
+  expect audit(with_two_bricks(:change(1, :shift_bricks(-1))), _ => {}) fails Discrepancy {
     position: some(1),
   }
 }

@@ -47,7 +47,7 @@ spec fn changed(was: Account, change: Change) -> Account {
       load: was.load - (was.pieces.get(piece)?.units else 0),
       bricks: was.bricks + bricks,
     }
-    :reweight(bricks) => Account { ..was, bricks: was.bricks + bricks }
+    :shift_bricks(bricks) => Account { ..was, bricks: was.bricks + bricks }
     :rerate(limits) => Account { ..was, limits }
     :lock_out(lockout) => Account { ..was, lockout }
     :release => Account { ..was, lockout: none }
@@ -81,7 +81,7 @@ spec fn is_possible(was: Account, change: Change) -> Bool {
   match change {
     :hang(piece, _, _) => not was.pieces.has(piece)
     :strike(piece, _) | :weigh(piece, _, _) => was.pieces.has(piece)
-    :reweight(_) | :rerate(_) => true
+    :shift_bricks(_) | :rerate(_) => true
     :lock_out(_) => was.lockout is none
     :release => was.lockout is not none
   }

@@ -27,11 +27,14 @@ pub data Lockout { show: Name, heavy: Side, up_to: PositiveWeight }
 pub type Change =
   | hang(piece: Name, weight: PositiveWeight, bricks: Int)
   | strike(piece: Name, bricks: Int)
-  | reweight(bricks: Int)
+  | shift_bricks(bricks: Int)
   | rerate(Limits)
   | lock_out(Lockout)
   | release
   | weigh(piece: Name, weight: PositiveWeight, bricks: Int)
+
+// Logbooks have this case under its first name.
+pub Change is Bytes { shift_bricks as "reweight" }
 
 pub type Refusal =
   | over_rating(load: Weight, rating: Weight)
@@ -69,7 +72,7 @@ pub fn Lineset.apply(edit self, change: Change) fails Refusal {
   match change {
     :hang(piece, weight, bricks) => @hang(piece, weight, bricks)
     :strike(piece, bricks) => @strike(piece, bricks)
-    :reweight(bricks) => @bricks = @bricks_after(bricks)
+    :shift_bricks(bricks) => @bricks = @bricks_after(bricks)
     :rerate(limits) => @rerate(limits)
     :lock_out(lockout) => @lock_out(lockout)
     :release => @release()
@@ -152,7 +155,7 @@ pub spec fn Lineset.allows(self, change: Change) -> Bool {
       and @load.units + weight.units <= @limits.rating.units
       and 0 <= @bricks + bricks <= @limits.capacity
     :strike(piece, bricks) => @pieces.has(piece) and 0 <= @bricks + bricks <= @limits.capacity
-    :reweight(bricks) => 0 <= @bricks + bricks <= @limits.capacity
+    :shift_bricks(bricks) => 0 <= @bricks + bricks <= @limits.capacity
     :rerate(limits) => @load <= limits.rating and @bricks <= limits.capacity
     :lock_out(_) => @lockout is none
     :release => @lockout is not none
@@ -180,7 +183,8 @@ pub spec fn is_whole(change: Change, was: Lineset, now: Lineset) -> Bool {
   }
 
   added = match change {
-    :hang(_, _, bricks) | :strike(_, bricks) | :reweight(bricks) | :weigh(_, _, bricks) => bricks
+    :hang(_, _, bricks) | :strike(_, bricks) | :shift_bricks(bricks) | :weigh(_, _, bricks) =>
+      bricks
     else => 0
   }
 

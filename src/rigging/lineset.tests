@@ -22,7 +22,7 @@ test "a pair is refused if either half is" {
 test "a set can be loaded right up to its limits, and emptied" {
   full = with_drop().after(:hang("wall", 400, 6))
   expect (full.load, full.bricks) == (500, 10)
-  expect full.after(:reweight(-10)).bricks == 0
+  expect full.after(:shift_bricks(-10)).bricks == 0
 }
 
 test "a weighing replaces one piece's weight, whether it's more, less or the same" {
@@ -45,8 +45,8 @@ test "huge numbers are refused, and don't overflow" {
   heaviest: PositiveWeight = 922_337_203_685_477_580.7
   expect with_drop().after(:hang("wall", heaviest, 0)) fails :over_rating(_, _)
   expect with_drop().after(:weigh("drop", heaviest, 0)) fails :overloaded(_, _, _, _)
-  expect with_drop().after(:reweight(Int.max_value())) fails :over_capacity(_, _)
-  expect with_drop().after(:reweight(Int.min_value())) fails :too_few_bricks(_)
+  expect with_drop().after(:shift_bricks(Int.max_value())) fails :over_capacity(_, _)
+  expect with_drop().after(:shift_bricks(Int.min_value())) fails :too_few_bricks(_)
 }
 
 test "a set can't be rerated below what it carries" {
@@ -58,7 +58,7 @@ test "a set can't be rerated below what it carries" {
 test "a set has one lockout at a time" {
   lockout = Lockout { show: "Hamlet", heavy: :pipe, up_to: 50 }
   locked = with_drop().after(:lock_out(lockout))
-  expect locked.after(:reweight(-1)).lockout == lockout
+  expect locked.after(:shift_bricks(-1)).lockout == lockout
   expect locked.after(:lock_out(lockout)) fails :already_locked_out("Hamlet")
   expect locked.after(:release) == with_drop()
   expect with_drop().after(:release) fails :not_locked_out

@@ -36,23 +36,23 @@ fn expect_failed_audit(reason: Str) {
 }
 
 test "a failed audit says why, exits with 3 and changes no file" with scenarios {
-  with_forged_book([:change(1, :reweight(2))], () => {
+  with_forged_book([:change(1, :shift_bricks(2))], () => {
     expect printed("audit").has("replayed 2 entries, and the result matches the rail on record:")
   })
 
-  with_forged_book([:change(1, :reweight(3))], () => {
+  with_forged_book([:change(1, :shift_bricks(3))], () => {
     expect_failed_audit("the entries don't add up to the rail on record")
     log(["bricks 1 --add 1"])
     expect_failed_audit("the entries don't add up to the rail on record")
   })
 
-  with_forged_book([:change(1, :reweight(-1)), :change(1, :reweight(3))], () => {
+  with_forged_book([:change(1, :shift_bricks(-1)), :change(1, :shift_bricks(3))], () => {
     expect_failed_audit("entry 2 breaks the rules")
   })
 }
 
 test "changes says so if it can't replay the season up to the opening" with scenarios {
-  with_forged_book([:change(1, :reweight(-1)), :opening("Hamlet")], () => {
+  with_forged_book([:change(1, :shift_bricks(-1)), :opening("Hamlet")], () => {
     reason = "an entry breaks the rules. An audit says which"
     expect run_command("book changes 1") == CommandResult {
       exit_code: 3,

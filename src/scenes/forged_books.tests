@@ -15,7 +15,7 @@ pub type ForgedRecord = entry(Entry) | checkpoint(Season)
 ForgedRecord is Bytes
 
 // Runs a scene on a logbook that has just these records, which needn't keep the rules.
-pub fn with_records(records: [ForgedRecord], entries: Size, scene: fn()) {
+pub fn with_records(records: [ForgedRecord], tallied: Size, scene: fn()) {
   with_machine(() => {
     main_host().run_function(() => {
       var journal = wal.open_blocking("book", "rail", _ => true)
@@ -23,7 +23,7 @@ pub fn with_records(records: [ForgedRecord], entries: Size, scene: fn()) {
       wal.ended(journal)
     })
 
-    write_file(tally_file, "\{\"entries\":{entries}}")
+    write_file(tally_file, "\{\"entries\":{tallied}}")
     scene()
   })
 }
@@ -32,6 +32,6 @@ pub fn with_records(records: [ForgedRecord], entries: Size, scene: fn()) {
 pub fn with_forged_book(events: [Event], scene: fn()) {
   var history: List<Event> = [:install(1, limits)]
   history.extend(events)
-  forgery = forged([(1, Lineset.new(limits).after(:reweight(2)))], history)
+  forgery = forged([(1, Lineset.new(limits).after(:shift_bricks(2)))], history)
   with_records([:checkpoint(forgery)], history.size, scene)
 }

@@ -109,9 +109,8 @@ pub fn copy_folder(from: Str, to: Str) {
   for name in log_files + ["rail.tally"] { write_file("{to}/{name}", contents("{from}/{name}")) }
 }
 
-pub fn has_tallied(entries: Size) -> Bool {
-  read_file(tally_file) is some(saved)
-    and saved.starts_with("\{\"entries\":{entries},\"digest\":\"")
+pub fn has_tallied(count: Size) -> Bool {
+  read_file(tally_file) is some(saved) and saved.starts_with("\{\"entries\":{count},\"digest\":\"")
 }
 
 // The log moves to its other file at each checkpoint.

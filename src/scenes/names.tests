@@ -59,7 +59,7 @@ test "a piece can't be hung beside one with a name alike, until that's struck" w
 }
 
 test "a name on record that ends in a no-break space can still be used" with scenarios {
-  events: List<Event> = [:change(1, :reweight(2)), :opening("Lear\u{a0}")]
+  events: List<Event> = [:change(1, :shift_bricks(2)), :opening("Lear\u{a0}")]
   with_forged_book(events, () => {
     main_host().run_function(() => {
       var book = logbook.open("book")
