@@ -130,7 +130,7 @@ type Act =
 
 type Passing = Int where 0 <= it <= 12
 type Fault = no_fault | disk_fails_after(Passing) | power_fails_after(Passing)
-type Turns = List<(FewSets, Act, Fault)> where it.size <= 40
+type ActsWithFaults = List<(FewSets, Act, Fault)> where it.size <= 40
 
 fn event_for(set: FewSets, act: Act) -> Event {
   match act {
@@ -186,14 +186,14 @@ fn record_and_exit(entry: Entry) -> Outcome {
 }
 
 test "through any run of entries, checkpoints and faults, just what was confirmed is kept" (
-  turns: Turns,
+  acts: ActsWithFaults,
 ) {
   var expected = Season.new()
   first = logged(:install(1, limits))
   expected.apply(first)
   expect record_and_exit(first) == :confirmed
 
-  for (set, act, fault) in turns {
+  for (set, act, fault) in acts {
     entry = logged(event_for(set, act))
     var with_entry = copy expected
     with_entry.apply(entry) catch _ {}

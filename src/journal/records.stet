@@ -73,20 +73,20 @@ pub fn checkpoint_restores(confirmed: Season) -> ProofOnly<Bool> {
   proof_only(is_replayed and restarted == confirmed)
 }
 
-pub type Turn = log(steps: List<Step>, at: Moment) | checkpoint
+pub type Write = log(steps: List<Step>, at: Moment) | checkpoint
 
 // Takes a new logbook through any run of changeovers and checkpoints. `confirmed` is the season of
 // a program that never stops. `restarted` has only seen the journal's records, and each checkpoint
 // is made from it, as it is by a command that has just started. They refuse the same changeovers,
-// and agree after every turn.
-pub fn restarts_lose_nothing(turns: [Turn]) -> ProofOnly<Bool> {
+// and agree after every write.
+pub fn restarts_lose_nothing(writes: [Write]) -> ProofOnly<Bool> {
   claim result
 
   var confirmed = Season.new(), restarted = Season.new()
-  for turn in turns {
+  for write in writes {
     invariant restarted == confirmed and ledger.adds_up(confirmed) and ledger.adds_up(restarted)
 
-    match turn {
+    match write {
       :log(steps, at) => {
         pending = changeover.begin(confirmed, steps, at) catch _ {
           _ = changeover.outcome(restarted, steps, at) catch _ { continue }
