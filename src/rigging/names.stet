@@ -10,10 +10,14 @@ internal type Place = shows | pipe(SetNumber)
 // The spellings that each place has had, by their key, so that a long plan folds each name only
 // once. A place is listed when it's first asked about, and a struck piece stays listed.
 internal type Index { places: Set<Place>, spellings: Map<(Place, Text), List<Name>> }
+  claim every key, names in @spellings {
+    every name in names { unicode.name_key(name) == key.1 }
+  }
 
 internal fn Index.new() -> Index { Index { places: Set(), spellings: Map() } }
 
-// Refuses the event if its name is alike to one in use, and otherwise lists that name.
+// Lists the event's new name, and then refuses the event if a name alike is in use. A refused name
+// stays listed, as a struck one does, which is harmless since each is checked against the season.
 internal fn Index.reserve(edit self, season: Season, event: Event) fails Refusal {
   proved require @covers(season)
   claim fails == season.would_repeat_a_name(event)
@@ -55,6 +59,7 @@ fn Index.list_place(edit self, season: Season, place: Place) {
   _ = @places.add(place)
 }
 
+// If several names are alike, it's the one that was typed, or else the first in a sorted list.
 fn Index.spelling_in_use(self, season: Season, place: Place, typed: Name) -> Name? {
   proved require @covers(season) and @places.has(place)
   claim if result is some(name) { is_in_use(season, place, name) and are_alike(name, typed) }
@@ -65,7 +70,8 @@ fn Index.spelling_in_use(self, season: Season, place: Place, typed: Name) -> Nam
   }
 
   listed = try @spellings.get((place, unicode.name_key(typed)))
-  spelling_among(listed.filter(name => is_in_use(season, place, name)), typed)
+  alike = listed.filter(name => is_in_use(season, place, name))
+  if alike.has(typed) { typed } else { alike.min() }
 }
 
 fn Index.list(edit self, place: Place, name: Name) {
@@ -104,18 +110,6 @@ fn is_in_use(season: Season, place: Place, name: Name) -> Bool {
     :shows => season.has_opened(name)
     :pipe(number) => season.sets.get(number) is some(set) and set.pieces.has(name)
   }
-}
-
-// If several names are alike, it's the one that was typed, or else the first in a sorted list.
-fn spelling_among(names: [Name], typed: Name) -> Name? {
-  claim if result is some(name) { names.has(name) and are_alike(name, typed) }
-  claim if result is none {
-    every name in names { not are_alike(name, typed) }
-  }
-
-  key = unicode.name_key(typed)
-  alike = names.filter(name => unicode.name_key(name) == key)
-  if alike.has(typed) { typed } else { alike.min() }
 }
 
 // Every name that's in use, in a place that's listed, is listed under its key.
