@@ -21,9 +21,15 @@ pub fn report_wrong_arguments(wrong: WrongArguments) -> u8 {
 
 fn given_twice(option: Str) -> Text { "{option} was given twice" }
 
-pub fn report_refusal(refusal: Refusal) -> u8 { report(1, "refused: {reason(refusal)}") }
+pub fn report_refusal(refusal: Refusal) -> u8 {
+  claim result == 1
+
+  report(1, "refused: {reason(refusal)}")
+}
 
 pub fn report_refused_line(line: Int, refusal: Refusal) -> u8 {
+  claim result == 1
+
   report(1, "line {line}: refused: {reason(refusal)}")
 }
 
@@ -57,6 +63,8 @@ fn set_reason(refusal: lineset.Refusal) -> Text {
 }
 
 pub fn report_bad_plan(bad: BadPlan) -> u8 {
+  claim result == 2
+
   match bad {
     :unreadable(e) => report(2, "can't read the plan: {e}")
     :no_steps => report(2, "the plan has no steps")
@@ -77,6 +85,8 @@ fn mistake_in_step(mistake: Mistake) -> Text {
 }
 
 pub fn report_trouble(folder: Str, trouble: Trouble) -> u8 {
+  claim result == if trouble is :maybe_saved(_) { 4 } else { 3 }
+
   match trouble {
     :no_logbook => report(3, "there's no logbook in {folder}. Installing a set starts one")
     :missing_file(name) => report_damage(folder, "{name} is missing")
@@ -97,6 +107,8 @@ pub fn report_trouble(folder: Str, trouble: Trouble) -> u8 {
 }
 
 pub fn report_broken_history(folder: Str) -> u8 {
+  claim result == 3
+
   report_unreadable(folder, "an entry breaks the rules. An audit says which")
 }
 
@@ -109,6 +121,8 @@ fn report_damage(folder: Str, damage: Str) -> u8 {
 }
 
 pub fn report_discrepancy(found: Discrepancy) -> u8 {
+  claim result == 3
+
   match found.position {
     some(position) => report(3, "the audit failed: entry {position + 1} breaks the rules")
     none => report(3, "the audit failed: the entries don't add up to the rail on record")
