@@ -38,16 +38,13 @@ None.
 - Loads and bricks are counted above the bare pipe and the bricks that balance it. A pound on the arbor
   balances a pound on the pipe, so a double-purchase set has to be installed with half its bricks'
   real weight.
-- A difference of exactly the tolerance is in weight.
-- A lockout covers any difference on its heavy side, up to its weight, and never the other side. It
-  stays on record until it's released, even if the set comes back into weight.
+- A lockout stays on record even if its set comes back into weight.
 - A set has one lockout at a time, which has to be released before another is logged. A locked-out set
   can still be changed.
-- `rerate` is refused if the set carries more than its new limits allow.
+- `rerate` is refused if the arbor has more bricks than its new capacity.
 - A move is judged as its `strike` and then its `hang`, and a refusal gives the first reason.
 - A weighing is judged by how it leaves the set. A refusal gives the first reason, of the piece, the
   rating and the bricks.
-- Opening night is the latest opening on record, unless the chief names a show.
 - `changes` goes by the order of the entries, and not by their times, which are the machine's clock in
   UTC. It exits with 3 if an entry before the opening breaks the rules, as only happens in a logbook
   that fails its audit.

@@ -1,15 +1,39 @@
 # flyrail
 
-A logbook for a theater's fly rail. It journals each lineset's pipe load and arbor brick count
-through a season, in a folder. A paired pipe-and-arbor change, or a whole changeover, is kept whole
-or not at all, even across a crash.
+flyrail is a logbook for a theater's fly rail, which is where the stage crew raises and lowers scenery
+and lights. The crew logs each change through a season, and flyrail says which parts of the rail are
+out of balance, what has changed since opening night, and where a new piece could hang. A change is
+kept whole or not at all, even if the machine crashes.
+
+It uses the crew's words:
+
+- A **pipe**, or batten, is a bar above the stage. The scenery and lights that hang on it are its
+  **pieces**, and its **rating** is the most that it may carry.
+- An **arbor** is the frame of counterweights that's roped to a pipe. A **brick** is one of those
+  weights, and the arbor's **capacity** is how many it holds.
+- A **set**, or lineset, is one pipe with its arbor. Its **tolerance** is how far their weights may
+  differ.
+- A set is **out of weight** when they differ by more than that, so that the heavy side could run away.
+- A **lockout** records that a set is out of balance on purpose, for a show. It names the heavy side
+  and a weight, and excuses any difference on that side up to that weight, but none on the other side.
+- An **entry** is one numbered line of the logbook, such as a piece that was hung or **struck** (taken
+  down), or a show that opened.
 
 ## Running it
-`stet build -o tmp/flyrail` builds it. Each command begins with the logbook's folder, which the first
-`install` creates. Weights are in pounds, to a tenth.
+Run this from the project's top. It builds the program, puts it on your PATH, and goes to an empty
+folder for the examples below.
 
 ```sh
-# The flyman logs every change.
+stet build -o tmp/flyrail
+export PATH="$PWD/tmp:$PATH"
+cd "$(mktemp -d)"
+```
+
+Each command begins with the logbook's folder, which the first `install` creates. Weights are in
+pounds, to a tenth. `--add` and `--pull` count the bricks that go on the arbor or come off it.
+
+```sh
+# The crew logs every change.
 flyrail book install 1 --rating 1000 --capacity 30 --brick 25 --tolerance 15
 flyrail book install 2 --rating 600 --capacity 20 --brick 12.5 --tolerance 10
 flyrail book hang 1 "Act 2 drop" 200 --add 8
@@ -22,66 +46,55 @@ flyrail book strike 2 leko --pull 1
 flyrail book release 1
 flyrail book rerate 2 --rating 500 --capacity 20 --brick 12.5 --tolerance 10
 
-# The rail chief asks.
-flyrail book status          # the whole rail, or with a number, one set and its pieces
-flyrail book out             # which sets are out of weight?
-flyrail book changes 1       # what has changed on set 1 since opening night? --show picks a show
-flyrail book fit 300         # which sets can take a 300 lb piece, and with how many bricks?
-
-# The inspector replays the season from a bare rail, and checks it against the rail on record.
+# An inspector checks the season, and the rail chief asks questions.
 flyrail book audit
+flyrail book status
+flyrail book changes 1
+flyrail book fit 300
+flyrail book out
 ```
 
-There, `out` prints:
+The lockout on set 1 was released before its two bricks went back on, so `out` prints:
 
 ```
 set    pipe   rating  bricks  difference        state
   1  200 lb  1000 lb    6/30  50 lb pipe-heavy  OUT OF WEIGHT
 ```
 
-Two names are alike if they differ only in capitals, or in whether an accented letter was typed as one
-character or two. Accents and inner spaces count, so `Cafe` and `Café` aren't alike. Capitals go by
-Unicode's default rules, and not by a language's own: `Straße` and `STRASSE` are alike, but the Turkish
-`Işık` and `IŞIK` aren't.
+`flyrail --help` lists every command. These five only read the logbook:
 
-`opening` is refused if a show with a name alike has opened, and `hang` if a piece with one is on that
-pipe now. The refusal gives the spelling on record, which is the one that `strike`, `weigh` and
-`--show` take. Names are kept and printed as typed. A logbook that already has two names alike still
-works, and passes its audit.
+- `status` shows the whole rail. With a set's number, it shows that set and its pieces.
+- `out` lists the sets that are out of weight.
+- `changes` shows what has happened to a set since the latest opening on record, or since the one that
+  `--show` names. It's refused if there's no such opening.
+- `fit` lists the sets that can take a piece of that weight, and the bricks that each would need.
+- `audit` is for a rigging inspector. It replays the season from a bare rail, and checks the result
+  against the rail on record.
 
-A change is on disk by the time that its `entry N` line is printed. If a crash or exit 4 comes before
-that, look at `status` before you repeat it, since it may have been kept. If `status` shows it with a
-warning, a restart may still lose it, so look again after a restart. The next change that's confirmed
-makes it safe.
-
-### Weighing
+### Correcting a weight
 `weigh SET PIECE WEIGHT` replaces the weight on record of a piece that's on that pipe, in one entry.
 WEIGHT is the piece's whole weight, and `--add` or `--pull` logs bricks that are shifted at the same
 time. A later `strike` or `move` goes by the new weight.
 
-A weight that puts the pipe over its batten's rating is refused, and the refusal says what the pipe
-carries and how far over that is. That pipe is really overloaded, and the logbook still has the old
-weight, so don't go by `out` or `fit` for that set. Take load off it, log that, and weigh again.
+### Changing over to another show
+`move FROM PIECE TO` strikes a piece and hangs it on another set, with its weight on record. `--pull`
+takes bricks off FROM, and `--add` puts bricks on TO.
 
-Once a weighing has been logged, a version from before `weigh` refuses the logbook.
+A plan is a file of steps that are logged all together or not at all. A step is any change, including
+a `move`, and is written as it would be after the logbook's folder. With `--try`, flyrail shows what a
+plan would do, and writes nothing.
 
-### Changeovers
-A plan is a UTF-8 file with a step on each line. A step is any change, or a `move`, written as it would
-be after the logbook. A word in double quotes may have spaces, and `""` in it stands for one quote.
-Those have to be straight double quotes: a word that begins with `'`, `‘`, `’`, `“` or `”` is refused,
-so write `"'Tis Pity"`.
-
-Blank lines and lines that begin with `#` are skipped. Lines end in LF or CRLF, and any other line
-break (a lone CR, VT, FF, U+0085, U+2028 or U+2029) is refused, even in a comment.
-
-```
+```sh
+cat > lear.txt <<'END'
 # Hamlet to Lear
 move 1 "Act 2 drop" 2 --pull 6 --add 16
 hang 1 "6"" fresnel" 62.5
 opening Lear
+END
+flyrail book plan lear.txt --try
 ```
 
-`flyrail book plan lear.txt --try` shows what it would do, and writes nothing:
+That prints:
 
 ```
 line 2: set 1: struck Act 2 drop, pulled 6 bricks
@@ -94,14 +107,24 @@ set 2: pipe 200 lb, 16 bricks, even, in weight
 tried only: nothing was recorded
 ```
 
-Without `--try`, the steps are logged as ordinary entries, all or none. If one is wrong or refused, the
-message gives its line. A set that's left out of weight with no lockout gets advice, which is never
-recorded. A plan that begins with `install` can start a logbook.
+Without `--try`, the steps become ordinary entries. If one is wrong or refused, the message gives its
+line. A set that's left out of weight with no lockout gets advice, which is never recorded. A plan that
+begins with `install` can start a logbook, but only if it's accepted.
 
-`move FROM PIECE TO` strikes a piece and hangs it on another set, with its weight on record. `--pull`
-takes bricks off FROM, and `--add` puts bricks on TO. It also works as a command of its own.
+The file is UTF-8, with a step on each line. Blank lines and lines that begin with `#` are skipped.
+Lines end in LF or CRLF, and any other line break (a lone CR, VT, FF, U+0085, U+2028 or U+2029) is
+refused, even in a comment. A word in straight double quotes may have spaces, and `""` in it stands for
+one quote. A word that begins with `'`, `‘`, `’`, `“` or `”` is refused, so write `"'Tis Pity"`.
 
-Once a plan or a move has been logged, a version from before there were plans may refuse the logbook.
+### Names
+A show can't open twice under names that are alike, so a revival needs a name of its own. Nor can a
+piece be hung on a pipe that has one with a name alike. The refusal gives the spelling on record, which
+is the one that `strike`, `weigh` and `--show` take. Names are kept and printed as they were typed.
+
+Two names are alike if they differ only in capitals, or in whether an accented letter was typed as one
+character or two. Accents and inner spaces count, so `Cafe` and `Café` aren't alike. Capitals go by
+Unicode's default rules, and not by a language's own: `Straße` and `STRASSE` are alike, but the Turkish
+`Işık` and `IŞIK` aren't.
 
 ### Exit codes
 | Exit code | Meaning |
@@ -114,36 +137,77 @@ Once a plan or a move has been logged, a version from before there were plans ma
 | 5 | It's done, but its output couldn't be written. |
 | 141 | It's done, but whatever was reading its output had gone, as with `head`. |
 
-### The folder
-The folder's files are readable only by whoever created them. To hand the logbook to an inspector,
-or to back it up, copy the whole folder between commands.
+A change is confirmed, and on disk, by the time that its `entry N` line is printed. If a crash or exit
+4 comes before that, look at `status` before you repeat the change, since it may have been kept. If
+`status` shows it with a warning, a restart may still lose it. The next change that's confirmed makes
+it safe.
 
-The season moves between two files, rail.0 and rail.1, and rail.tally has a count and a digest of its
-confirmed entries. If one of the two is missing, or they don't begin with the very entries that were
-tallied, or the tally can't be read, every command says so and changes nothing. If the tally is
-missing, commands carry on with a warning, until a change starts a new one. A copy that gives that
-warning may have been cut short.
+### Backups and damage
+The folder's files are readable only by whoever created them. To back the logbook up, or to hand it to
+an inspector, copy the whole folder between commands.
 
-A tally from an earlier version has only the count, so another logbook's file can pass for its own
-until the next change. After that change, the earlier version refuses the logbook.
+The entries are in the **log**, which moves between two files, rail.0 and rail.1. The **tally**, in
+rail.tally, has a count and a digest of the confirmed entries. If either of the log's files is missing,
+or the log doesn't begin with the very entries that were tallied, or the tally can't be read, every
+command says so and changes nothing. A change that has to wait for another checks all that again at its
+turn. It's also refused if the whole folder was replaced while it waited, by one that lacks entries
+that had been confirmed.
 
-A change that has to wait checks all that again at its turn. It's also refused if the whole folder
-was replaced while it waited, by one that lacks entries that had been confirmed.
+If the tally is missing, commands carry on with a warning, and an audit can pass, until a change starts
+a new one. A copy that gives that warning may have been cut short.
 
-**The limit is a file that's replaced while an entry is being written,** from when a change has made
-its last check until it ends, which can be seconds for a long plan. That change may be confirmed and
-yet be lost with the file, and later commands then refuse the logbook. A backup that's restored at
-that moment can be spoiled too, and has to be restored again. So replace or restore files only while
-no command is running.
+With no backup to restore, there's a last resort. Copy the folder, remove the copy's rail.tally, put an
+empty file in the place of a missing rail.0 or rail.1, and audit the copy. If it passes, log again
+whatever the crew did after its last entry.
 
-With no backup to restore, copy the folder, remove the copy's rail.tally, put an empty file in the
-place of a missing rail.0 or rail.1, and audit the copy. If it passes, log again whatever the crew
-did after its last entry.
+## Limits
+### What the logbook doesn't tell you
+- A lockout outlasts its show until it's released, and `out` doesn't mention the sets that it excuses.
+  `status` shows every lockout.
+- A weighing that puts a pipe over its rating is refused, and the refusal says what the pipe carries
+  and how far over that is. The pipe is really overloaded while the logbook keeps the old weight, so
+  don't go by `out` or `fit` for that set. Take load off it, log that, and weigh again.
+- A `rerate` to less than the load is refused, so the old rating stays on record, though that pipe may
+  really be overloaded.
+- An invisible character, such as a zero-width space, makes a different name.
+- A plan's file that's cut short is logged as it stands, if it still reads as steps.
+
+### Disks and files
+- After exit 4, look again after a restart, whether or not `status` shows the entry.
+- With no backup, one bad bit in the middle of the log makes the whole season unreadable, even by the
+  last resort.
+- Replace or restore files only while no command is running. If one is replaced between a change's last
+  check and its end, which can be seconds for a long plan, that change may be confirmed and yet be lost
+  with the file. Later commands then refuse the logbook. A backup that's restored at that moment can be
+  spoiled too, and has to be restored again.
+- Nothing detects a whole folder that's out of date, or the loss of an entry that a crash or a failing
+  disk kept out of the tally.
+- Entries after the last one tallied are only warned of, even if they're from a copy of the folder that
+  was carried on separately.
+
+### Speed
+Every command reads the whole season. With 8,000 entries, an audit takes about 20 ms. A plan of 10,000
+steps takes under half a second, unless it's mostly openings, each of which looks through the season.
+After 40,000 entries, 10,000 openings take about 3 s, and so does each later command until the log next
+makes a checkpoint, which is a copy of the whole season so far.
+
+## Earlier versions
+A logbook from an earlier version still works, and still passes its audit, even if it has two names
+alike. It may have no tally, or one with only a count. Then another logbook's file can pass for its
+own, until the next change writes a full tally.
+
+An earlier version can't always read a logbook that this one has written to, so give the inspector this
+version too.
+
+- A version whose tally had only a count refuses the logbook after any change by this one.
+- A version from before `weigh` refuses it once a weighing has been logged.
+- A version from before there were plans may refuse it once a plan or a move has been logged.
 
 ## What's proved
-The proofs are about the figures on record, which may not be the real rail's (see Weighing). They
-start once a command line or a plan has been read, and stop short of the bytes on disk and the words
-on the screen. They don't rule out a panic, such as from running out of memory.
+`stet prove` shows that what follows holds for every input, except where a part is said to be only
+tested. The proofs are about the figures on record, which may not be the real rail's (see Limits). They
+start once a command line or a plan has been read, and stop short of the bytes on disk and the words on
+the screen. They don't rule out a panic, such as from running out of memory.
 
 ### Changes
 - An arbor's bricks are between none and its capacity. A pipe's load is the sum of its pieces, and is
@@ -171,11 +235,10 @@ on the screen. They don't rule out a panic, such as from running out of memory.
   advice is only tested.
 
 ### Keeping the season
-The log is rail.0 and rail.1. It holds records, each of which is one command's entries or a
-checkpoint, which is a copy of the whole season so far.
+The log holds records, each of which is one command's entries or a checkpoint.
 
-- A change is confirmed only once the log has accepted it. Both halves of a pair, and all of a plan's
-  or a move's entries, go into one record.
+- A change is confirmed only once the log has accepted it. A pipe's change and its arbor's go into one
+  record, and so do all of a plan's or a move's entries.
 - A command never exits with 1, 2 or 3 if the log accepted its change. If the log can't say whether it
   did, the command exits with 4. The proof takes the log's word for what happened.
 - After any run of changes and checkpoints, replaying their records gives the rail and the history
@@ -209,45 +272,44 @@ checkpoint, which is a copy of the whole season so far.
   order. What each line says, including `OUT OF WEIGHT`, is only tested, as is printing it.
 
 ## What's only tested
-- That the files keep each confirmed record, and never part of one, and that a restart replays them
-  all in order. Every kind of entry, and a first and a second checkpoint, are tried under simulated
-  kills, power cuts and disk failures. So are generated runs of entries and checkpoints, under the
-  last two. Some changes and a checkpoint are also tried beside other commands.
-- That a plan or a move is there whole or not at all under those faults, that no question sees part of
-  a plan, and that a refused plan makes no folder. test/plans.py runs the costliest plans of 10,000
-  steps through the built program, and kills and watches others.
-- That an entry really is absent after exit 3, and that a restart keeps whatever a question showed
-  with no warning.
-- That with any one file cut, zeroed, changed, missing or out of date between commands, the season is
-  either all there or is refused and left as it is. And that a copy that was cut short is refused or
-  warned of, unless it has the whole season.
-- That with any one file from another logbook, the confirmed entries are all there or the logbook is
-  refused.
-- That a change is refused, and leaves the files as they are, if it waited its turn while one was
-  damaged so that a question is refused. And that it hides no loss if rail.0 is damaged at any of its
-  file operations.
-- Reading the command line and a plan's file, which includes refusing an option that's given twice,
-  the wrong quotes and odd line breaks, and giving the right line. Also turning the other commands
-  into entries.
-- The load that a refused weighing gives, with drawn weights up to the largest.
-- The rest of each report, such as `fit`'s list, the audit's list of entries, and which entry a failed
-  audit names. Reports are tried with 120 sets, and with 60 pieces on one set.
-- test/season.py logs a season on some 80 sets through the built program, kills it along the way, and
-  compares `plan`, `status`, `out`, `changes`, `fit` and `audit` with a plain model's answers.
+`stet test --thorough --scripts` tries what follows, but nothing proves it.
 
-Ranges, names and the log's checksums are checked at run time, as they're read. Nothing detects a
-whole folder that's out of date, or the loss of an entry that a crash or a failing disk kept out of
-the tally. Entries after the last one tallied are only warned of, even if they're from a copy of the
-folder that was carried on separately.
+- The files keep each confirmed record, and never part of one, and a restart replays them all in order.
+  Every kind of entry, and a first and a second checkpoint, are tried under simulated kills, power cuts
+  and disk failures. So are generated runs of entries and checkpoints, under the last two. Some changes
+  and a checkpoint are also tried beside other commands.
+- A plan or a move is there whole or not at all under those faults, no question sees part of a plan,
+  and a refused plan makes no folder. test/plans.py runs the costliest plans of 10,000 steps through
+  the built program, and kills and watches others.
+- An entry really is absent after exit 3, and a restart keeps whatever a question showed with no
+  warning.
+- With any one file cut, zeroed, changed, missing or out of date between commands, the season is either
+  all there or is refused and left as it is. A copy that was cut short is refused or warned of, unless
+  it has the whole season.
+- With any one file from another logbook, the confirmed entries are all there or the logbook is
+  refused.
+- If a file is damaged while a change waits its turn, so that a question is refused, the change is
+  refused too, and leaves the files as they are. A change hides no loss if rail.0 is damaged at any of
+  its file operations.
+- The command line and a plan's file are read correctly. An option that's given twice, the wrong quotes
+  and odd line breaks are refused, with the right line. `install`, `rerate`, `bricks`, `lockout`,
+  `release` and `opening` become the right entries.
+- A refused weighing gives the pipe's real load. That's tried with generated weights, up to the largest.
+- The rest of each report is right, such as `fit`'s list, the audit's list of entries, and which entry a
+  failed audit names. Reports are tried with 120 sets, and with 60 pieces on one set.
+- The answers of `plan`, `status`, `out`, `changes`, `fit` and `audit` agree with a plain model's.
+  test/season.py logs a season on some 80 sets through the built program, and kills it along the way.
+
+The ranges of numbers, the form of names and the log's checksums are checked at run time, as they're
+read.
 
 ## The code
 - src/rigging has the rules, and can't reach the outside world. Its ledger.stet says what entries add
   up to, for the claims to compare the code with.
-- src/journal keeps a season in a write-ahead log, with checkpoints and a tally. Only it may change
-  files.
+- src/journal keeps the season in its folder, and only it may change files. A question goes through
+  reading.stet, and a change through logbook.stet.
 - src/crew has the command's arguments, reports and messages. Its plans.stet reads a plan's file.
+- src/scenes has the tests that run the whole program on a simulated machine, with a file for each
+  subject. A module's own tests are beside it, and the scripts in test/ run the built program.
 
-A checkpoint carries the season's history too, so every command reads all of it. With 8,000 entries,
-an audit takes about 20 ms. A plan of 10,000 steps takes under half a second, unless it's mostly
-openings, each of which looks through the season. 10,000 of those after 40,000 entries take about
-3 s, and so does each later command until the next checkpoint.
+NOTES.md has the rules that must always hold, and the smaller ones that this page leaves out.
